@@ -1,0 +1,52 @@
+// Who is calling. Whoever runs the server issues the tokens, so a founder can't sign in as an
+// investor.
+import net
+import settings
+import server/auth_throttle
+import server/config
+import ./terms { Name }
+
+pub type Role = founder | investor
+pub data Caller { name: Name, role: Role }
+
+pub type Accounts { founders: config.Tokens, investors: config.Tokens }
+
+pub fn Accounts.from_env() -> Accounts {
+  founders = config.tokens_from_env("FOUNDERS")
+  investors = if settings.has("INVESTORS") {
+    config.tokens_from_env("INVESTORS")
+  } else {
+    config.empty_tokens()
+  }
+
+  if founders.overlaps(investors) or founders.names().any(name => investors.has(name)) {
+    fail config.exit_error(2, "FOUNDERS and INVESTORS can't share a name or a token")
+  }
+
+  if (founders.names() + investors.names()).any(name => Name.of(name) is none) {
+    fail config.exit_error(2, "a name has to be 1 to 32 lower-case letters, digits or hyphens")
+  }
+
+  Accounts { founders, investors }
+}
+
+pub fn Accounts.sign_in(self, socket: net.Conn, token: Str) -> auth_throttle.Outcome<Caller> {
+  match verify(socket, token, @investors, :investor) {
+    :invalid => verify(socket, token, @founders, :founder)
+    :valid(caller) => :valid(caller)
+    :try_later => :try_later
+  }
+}
+
+fn verify(
+  socket: net.Conn,
+  token: Str,
+  tokens: config.Tokens,
+  role: Role,
+) -> auth_throttle.Outcome<Caller> {
+  match auth_throttle.verify_token_text(socket, token, tokens) {
+    :valid(name) => :valid(Caller { name: Name.of(name) else panic("checked at startup"), role })
+    :invalid => :invalid
+    :try_later => :try_later
+  }
+}

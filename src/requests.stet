@@ -1,0 +1,27 @@
+// Parses a client's lines. README.md lists the commands.
+import ./refusal { Refusal }
+import ./state { Command }
+import ./terms { PositiveMoney, Shares, Usd }
+
+// Returns the token in a connection's first line.
+pub fn parse_login(line: [u8]) -> Text? {
+  ["LOGIN", token] = (try line.utf8()).words().list() else return none
+  token
+}
+
+pub fn parse_command(line: [u8]) -> Command {
+  text = line.utf8() else fail Refusal.unknown_command
+  match text.words().list() {
+    ["START", valuation, held] => :start(parse_positive_money(valuation), parse_shares(held))
+    ["START", ..] => fail Refusal.bad_arguments
+    else => fail Refusal.unknown_command
+  }
+}
+
+fn parse_positive_money(word: Str) -> PositiveMoney {
+  PositiveMoney.of(Usd.read(word) else fail Refusal.bad_arguments) else fail Refusal.bad_arguments
+}
+
+fn parse_shares(word: Str) -> Shares {
+  Shares.of(word.parse_digits(10) else fail Refusal.bad_arguments) else fail Refusal.bad_arguments
+}

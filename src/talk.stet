@@ -1,0 +1,86 @@
+// Handles one connection. A command gets its reply only once it's on disk, and a client is sent
+// only figures that are on disk.
+import error
+import net
+import server/listener
+import server/rules
+import ./access { Accounts, Caller }
+import ./refusal { Refusal }
+import ./report
+import ./requests
+import ./state { database }
+
+const max_line_size = 1_024
+
+pub const options: listener.Options = listener.Options {
+  request_read_timeout: 30s,
+  shutdown_timeout: 4s,
+  files_per_connection: 0,
+}
+
+pub fn handle_connection(edit connection: listener.Connection, accounts: Accounts) {
+  connection.mark_idle()
+  token = requests.parse_login(connection.read_line(max_line_size))
+    else return connection.send("ERR login_first\n")
+
+  match accounts.sign_in(connection.socket, token) {
+    :valid(caller) => {
+      connection.send("HELLO {caller.name} {caller.role.name}\n")
+      follow_round(edit connection, caller)
+    }
+    :invalid => connection.send("ERR bad_token\n")
+    :try_later => connection.send("ERR try_later\n")
+  }
+}
+
+// Sends the caller's view whenever it differs from the last one sent, and answers their commands in
+// between. A client that falls behind skips to the latest view, so nothing queues up for it.
+fn follow_round(edit connection: listener.Connection, caller: Caller) {
+  connection.idle_timeout = forever  // A party may only listen. TCP keepalive drops a dead one.
+  var shown = database.state().view_for(caller)
+  connection.send(report.render(shown))
+
+  loop {
+    latest = database.state().view_for(caller)
+    if latest != shown {
+      shown = latest
+      connection.send(report.render(shown))
+    }
+
+    news = database.watch(state => state.view_for(caller) != shown) catch _ {
+      fail listener.EndReason.aborted
+    }
+
+    connection.mark_idle()
+    line = connection.read_line_or(max_line_size, news.key, () => news.is_due()) else continue
+    if line.trim().is_empty() { continue }
+
+    reply = run_line(caller, line) catch e {
+      match e {
+        // The client may be speaking another protocol, so its later lines mustn't run as commands.
+        Refusal(:unknown_command) => return connection.send("ERR unknown_command\n")
+        Refusal(reason) => "ERR {reason.name}"
+        error.Error(failure) => {
+          Log.line("can't save a change: {failure}")
+          if failure.had_no_effect() { "ERR not_saved" } else { "ERR maybe_saved" }
+        }
+      }
+    }
+
+    connection.send("{reply}\n")
+  }
+}
+
+fn run_line(caller: Caller, line: [u8]) -> Text {
+  command = requests.parse_command(line)
+  version = database.change(rules.no_caller(), (state, _) => state.run(caller, command))
+  "OK {version}"
+}
+
+pub fn send_goodbye(socket: net.Conn, reason: listener.EndReason) {
+  match reason {
+    :full => _ = Net.write(socket, "ERR try_later\n")
+    :too_long => _ = Net.write(socket, "ERR line_too_long\n")
+    :draining | :idle | :stopped(_) | :closed | :aborted => {}
+  }
+}

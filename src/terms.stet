@@ -1,0 +1,26 @@
+// What the parties negotiate. Each number's range is part of its type, so it's checked once, where
+// it's read from a request or from the disk.
+
+pub const max_shares = 1_000_000_000_000
+
+pub type Usd = Decimal(2)
+pub type Money = Usd where 0 <= it <= 1_000_000_000_000
+pub type PositiveMoney = Usd where 0 < it <= 1_000_000_000_000
+pub type Shares = Int where 0 <= it <= max_shares
+
+// A name has no spaces or control characters, so it can't pass for another field or line.
+pub type Name = Text where is_name(it)
+
+fn is_name(text: Str) -> Bool {
+  1 <= text.size <= 32 and text.bytes.all(c => c is 'a'..='z' | '0'..='9' | '-')
+}
+
+pub data Party {
+  name: Name,
+  held: Shares = 0,  // The shares that they had before the round.
+}
+
+pub data Terms {
+  valuation: PositiveMoney,  // Before the new money.
+  parties: List<Party>,
+}
