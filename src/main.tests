@@ -37,11 +37,73 @@ test "a founder starts the round, and the other founder is sent it" {
     expect log_in("eve") == "HELLO eve investor\nWAITING\n"
     expect ask("eve", "START 8000000 100") == "ERR forbidden"
 
-    model = "MODEL version=1 valuation=8000000.00\nROW ann held=100\nEND\n"
+    model = "MODEL version=1 valuation=8000000.00\nROW ann held=100\nTOTAL held=100\nEND\n"
     expect send("ann", "START 8000000 100") == "OK 1\n{model}"
     expect receive("bob") == model
     expect receive("eve") == ""
     expect ask("bob", "START 5 5") == "ERR already_started"
+  })
+}
+
+// Ann starts a round with 600 shares, and adds Eve and Ivy. All three are left signed in.
+fn open_round() {
+  for name in ["ann", "eve", "ivy"] { _ = log_in(name) }
+  expect ask("ann", "START 8000000 600") == "OK 1"
+  expect ask("ann", "ADD eve") == "OK 2"
+  expect ask("ann", "ADD ivy") == "OK 3"
+  for name in ["eve", "ivy"] { _ = receive(name) }
+}
+
+// The names on the rows in what a client was sent.
+fn row_names(text: Str) -> List<Text> {
+  text.lines().filter_map(line => Text((try line.strip_prefix("ROW ")).cut(' ').0))
+}
+
+test "a founder is sent every row, and an investor only their own" {
+  with_server(() => {
+    open_round()
+    expect row_names(send("ann", "HOLD ivy 50")) == ["ann", "eve", "ivy"]
+    expect row_names(log_in("bob")) == ["ann", "eve", "ivy"]
+    expect row_names(receive("eve")) == ["eve"]
+    expect row_names(receive("ivy")) == ["ivy"]
+    expect log_in("joe") == "HELLO joe investor\nWAITING\n"
+  })
+}
+
+test "an investor who is removed is sent nothing more, until they're added again" {
+  with_server(() => {
+    open_round()
+    expect ask("ann", "REMOVE eve") == "OK 4"
+    expect receive("eve") == "WAITING\n"
+    expect ask("ann", "HOLD ann 700") == "OK 5"
+    expect receive("eve") == ""
+    expect ask("ann", "ADD eve") == "OK 6"
+    expect row_names(receive("eve")) == ["eve"]
+  })
+}
+
+test "an investor can't edit the records, or learn from a refusal who is in them" {
+  with_server(() => {
+    open_round()
+    for name in ["eve", "ivy", "joe"] {
+      for command in ["ADD {name}", "REMOVE {name}", "HOLD {name} 5"] {
+        expect send("eve", command) == "ERR forbidden\n"
+      }
+    }
+
+    expect receive("ann") == ""
+  })
+}
+
+test "a founder is told why a change to the records can't be made" {
+  with_server(() => {
+    _ = log_in("bob")
+    expect ask("bob", "ADD eve") == "ERR not_started"
+    open_round()
+    expect ask("bob", "ADD eve") == "ERR already_added"
+    expect ask("bob", "ADD Eve") == "ERR bad_arguments"
+    expect ask("bob", "HOLD joe 1") == "ERR no_such_party"
+    expect ask("bob", "REMOVE joe") == "ERR no_such_party"
   })
 }
 

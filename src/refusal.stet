@@ -2,5 +2,9 @@
 pub type Refusal =
   | unknown_command
   | bad_arguments  // There are too many or too few, or one is malformed or out of range.
-  | forbidden      // Only a founder may do that.
+  | forbidden      // The caller may not do that, or isn't in the round.
+  | not_started
   | already_started
+  | no_such_party
+  | already_added
+  | too_many_parties

@@ -1,7 +1,7 @@
 // Parses a client's lines. README.md lists the commands.
 import ./refusal { Refusal }
 import ./state { Command }
-import ./terms { PositiveMoney, Shares, Usd }
+import ./terms { Name, PositiveMoney, Shares, Usd }
 
 // Returns the token in a connection's first line.
 pub fn parse_login(line: [u8]) -> Text? {
@@ -13,10 +13,15 @@ pub fn parse_command(line: [u8]) -> Command {
   text = line.utf8() else fail Refusal.unknown_command
   match text.words().list() {
     ["START", valuation, held] => :start(parse_positive_money(valuation), parse_shares(held))
-    ["START", ..] => fail Refusal.bad_arguments
+    ["ADD", name] => :change(:add(parse_name(name)))
+    ["REMOVE", name] => :change(:remove(parse_name(name)))
+    ["HOLD", name, shares] => :change(:set_held(parse_name(name), parse_shares(shares)))
+    ["START" | "ADD" | "REMOVE" | "HOLD", ..] => fail Refusal.bad_arguments
     else => fail Refusal.unknown_command
   }
 }
+
+fn parse_name(word: Str) -> Name { Name.of(word) else fail Refusal.bad_arguments }
 
 fn parse_positive_money(word: Str) -> PositiveMoney {
   PositiveMoney.of(Usd.read(word) else fail Refusal.bad_arguments) else fail Refusal.bad_arguments

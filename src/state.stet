@@ -4,7 +4,7 @@ import server/store
 import ./access { Caller }
 import ./refusal { Refusal }
 import ./round { Round, View }
-import ./terms { PositiveMoney, Shares }
+import ./terms { Change, PositiveMoney, Shares }
 
 pub type State { round: Round? = none }
 
@@ -16,7 +16,7 @@ pub State is saved_state.Stored {
 
 pub const database = saved_state.Database<State>.new()
 
-pub type Command = start(valuation: PositiveMoney, held: Shares)
+pub type Command = start(valuation: PositiveMoney, held: Shares) | change(Change)
 
 // Returns the version of the terms after the command.
 pub fn State.run(edit self, caller: Caller, command: Command) -> Int {
@@ -26,6 +26,11 @@ pub fn State.run(edit self, caller: Caller, command: Command) -> Int {
       if @round is not none { fail Refusal.already_started }
       @round = started
       started.version
+    }
+    :change(change) => {
+      edit current = @round else fail Refusal.not_started
+      current.change(caller, change)
+      current.version
     }
   }
 }

@@ -1,6 +1,8 @@
 // What the parties negotiate. Each number's range is part of its type, so it's checked once, where
 // it's read from a request or from the disk.
+import ./refusal { Refusal }
 
+pub const max_parties = 500
 pub const max_shares = 1_000_000_000_000
 
 pub type Usd = Decimal(2)
@@ -23,4 +25,28 @@ pub data Party {
 pub data Terms {
   valuation: PositiveMoney,  // Before the new money.
   parties: List<Party>,
+} where parties.size <= max_parties
+
+pub type Change = add(name: Name) | remove(name: Name) | set_held(name: Name, shares: Shares)
+
+pub fn Terms.has_party(self, name: Name) -> Bool { @parties.any(party => party.name == name) }
+
+fn Terms.position(self, name: Name) -> Int {
+  @parties.find_where(party => party.name == name) else fail Refusal.no_such_party
+}
+
+// Returns the terms as they'd be after a change.
+pub fn Terms.changed(self, change: Change) -> Terms {
+  var valuation = @valuation, parties = @parties
+  match change {
+    :add(name) => {
+      if @has_party(name) { fail Refusal.already_added }
+      if parties.size >= max_parties { fail Refusal.too_many_parties }
+      parties.push(Party { name })
+    }
+    :remove(name) => _ = parties.remove(@position(name))
+    :set_held(name, shares) => parties[@position(name)].held = shares
+  }
+
+  Terms { valuation, parties }
 }
