@@ -37,7 +37,13 @@ test "a founder starts the round, and the other founder is sent it" {
     expect log_in("eve") == "HELLO eve investor\nWAITING\n"
     expect ask("eve", "START 8000000 100") == "ERR forbidden"
 
-    model = "MODEL version=1 valuation=8000000.00\nROW ann held=100\nTOTAL held=100\nEND\n"
+    model = """
+      MODEL version=1 valuation=8000000.00 pool=0.00 raised=0.00 price=80000.000000
+      ROW ann shares=100 percent=100.0000 held=100 invested=0.00 bought=0
+      TOTAL shares=100 held=100 issued=0 pool=0
+      END
+
+      """
     expect send("ann", "START 8000000 100") == "OK 1\n{model}"
     expect receive("bob") == model
     expect receive("eve") == ""
@@ -104,6 +110,41 @@ test "a founder is told why a change to the records can't be made" {
     expect ask("bob", "ADD Eve") == "ERR bad_arguments"
     expect ask("bob", "HOLD joe 1") == "ERR no_such_party"
     expect ask("bob", "REMOVE joe") == "ERR no_such_party"
+  })
+}
+
+test "any party can move the valuation and the pool, and each sets their own investment" {
+  with_server(() => {
+    open_round()
+    expect ask("eve", "VALUATION 7000000") == "OK 4"
+    expect ask("ann", "POOL 10") == "OK 5"
+    expect ask("eve", "INVEST 1000000") == "OK 6"
+    _ = receive("ivy")
+    expect send("ivy", "INVEST 2000000") == """
+      OK 7
+      MODEL version=7 valuation=7000000.00 pool=10.00 raised=3000000.00 price=10000.000000
+      ROW ivy shares=200 percent=20.0000 held=0 invested=2000000.00 bought=200
+      TOTAL shares=1000 held=600 issued=300 pool=100
+      END
+
+      """
+
+    _ = log_in("joe")
+    for command in ["VALUATION 1", "POOL 1", "INVEST 1"] {
+      expect send("joe", command) == "ERR forbidden\n"
+    }
+  })
+}
+
+test "a change that can't be solved is refused, and nobody is sent anything" {
+  with_server(() => {
+    open_round()
+    expect ask("ann", "POOL 50") == "OK 4"
+    _ = receive("eve")
+    expect send("eve", "INVEST 8000000") == "ERR oversubscribed\n"
+    expect send("ann", "REMOVE ann") == "ERR no_shares_held\n"
+    expect send("ann", "HOLD ann 1000000000000") == "ERR too_many_shares\n"
+    expect receive("eve") == ""
   })
 }
 

@@ -8,3 +8,6 @@ pub type Refusal =
   | no_such_party
   | already_added
   | too_many_parties
+  | no_shares_held  // Nobody would hold a share before the round, so a share has no price.
+  | oversubscribed  // The pool would be worth all of the pre-money valuation.
+  | too_many_shares

@@ -1,7 +1,7 @@
 // Parses a client's lines. README.md lists the commands.
 import ./refusal { Refusal }
 import ./state { Command }
-import ./terms { Name, PositiveMoney, Shares, Usd }
+import ./terms { Money, Name, Percent, Percentage, PositiveMoney, Shares, Usd }
 
 // Returns the token in a connection's first line.
 pub fn parse_login(line: [u8]) -> Text? {
@@ -9,22 +9,37 @@ pub fn parse_login(line: [u8]) -> Text? {
   token
 }
 
-pub fn parse_command(line: [u8]) -> Command {
+pub fn parse_command(line: [u8], sender: Name) -> Command {
   text = line.utf8() else fail Refusal.unknown_command
   match text.words().list() {
     ["START", valuation, held] => :start(parse_positive_money(valuation), parse_shares(held))
     ["ADD", name] => :change(:add(parse_name(name)))
     ["REMOVE", name] => :change(:remove(parse_name(name)))
     ["HOLD", name, shares] => :change(:set_held(parse_name(name), parse_shares(shares)))
-    ["START" | "ADD" | "REMOVE" | "HOLD", ..] => fail Refusal.bad_arguments
+    ["INVEST", amount] => :change(:set_investment(sender, parse_money(amount)))
+    ["VALUATION", amount] => :change(:set_valuation(parse_positive_money(amount)))
+    ["POOL", percent] => :change(:set_pool(parse_percent(percent)))
+    [word, ..] if is_command(word) => fail Refusal.bad_arguments
     else => fail Refusal.unknown_command
   }
 }
 
+fn is_command(word: Str) -> Bool {
+  word is "START" | "ADD" | "REMOVE" | "HOLD" | "INVEST" | "VALUATION" | "POOL"
+}
+
 fn parse_name(word: Str) -> Name { Name.of(word) else fail Refusal.bad_arguments }
 
+fn parse_money(word: Str) -> Money {
+  Money.of(Usd.read(word) else fail Refusal.bad_arguments) else fail Refusal.bad_arguments
+}
+
 fn parse_positive_money(word: Str) -> PositiveMoney {
-  PositiveMoney.of(Usd.read(word) else fail Refusal.bad_arguments) else fail Refusal.bad_arguments
+  PositiveMoney.of(parse_money(word)) else fail Refusal.bad_arguments
+}
+
+fn parse_percent(word: Str) -> Percent {
+  Percent.of(Percentage.read(word) else fail Refusal.bad_arguments) else fail Refusal.bad_arguments
 }
 
 fn parse_shares(word: Str) -> Shares {

@@ -1,12 +1,13 @@
 // The round that everyone shares. Its fields are private, so the only way to see it is `view_for`.
 import server/store
 import ./access { Caller }
+import ./cap_table { CapTable, Price, Row }
 import ./refusal { Refusal }
-import ./terms { Change, Party, PositiveMoney, Shares, Terms }
+import ./terms { Change, Party, Percent, PositiveMoney, Shares, Terms, Usd }
 
 pub type Round {
   pub readonly version: Int,  // Counts from 1, and goes up with each change to the terms.
-  terms: Terms,
+  solved: CapTable,           // Saved with its terms, so a later release shows the same figures.
 }
 
 pub Round is store.Row
@@ -14,45 +15,70 @@ pub Round is store.Row
 // Begins a round whose only party is the founder who calls.
 pub fn start(caller: Caller, valuation: PositiveMoney, held: Shares) -> Round {
   if caller.role is not :founder { fail Refusal.forbidden }
-  Round { version: 1, terms: Terms { valuation, parties: [Party { name: caller.name, held }] } }
+  first = Terms { valuation, parties: [Party { name: caller.name, held }] }
+  Round { version: 1, solved: cap_table.solve(first) }
 }
 
 // ## Changing the terms
 
-// Only founders keep the company's records.
 fn may_make(caller: Caller, change: Change) -> Bool {
   match change {
     :add(_) | :remove(_) | :set_held(_, _) => caller.role is :founder
+    :set_investment(name, _) => name == caller.name
+    :set_valuation(_) | :set_pool(_) => true
   }
 }
 
 // A founder is always admitted, and an investor is while they have a row.
 fn Round.admits(self, caller: Caller) -> Bool {
-  caller.role is :founder or @terms.has_party(caller.name)
+  caller.role is :founder or @solved.terms.has_party(caller.name)
 }
 
 pub fn Round.change(edit self, caller: Caller, change: Change) {
   // This comes first, so that a refusal doesn't tell an investor who else is in the round.
   if not @admits(caller) or not may_make(caller, change) { fail Refusal.forbidden }
 
-  changed = @terms.changed(change)
-  if changed == @terms { return }
-  @terms = changed
+  changed = @solved.terms.changed(change)
+  if changed == @solved.terms { return }
+  @solved = cap_table.solve(changed)
   @version += 1
 }
 
 // ## What each party sees
 
+// The figures that are the same for everyone. None is about one party.
+pub data Summary {
+  version: Int,
+  valuation: PositiveMoney,
+  pool_percent: Percent,
+  raised: Usd,
+  price: Price,
+  held: Int,
+  issued: Int,
+  pool: Shares,
+  total: Shares,
+}
+
 // All that one caller is sent.
-pub data View { version: Int, valuation: PositiveMoney, held: Int, rows: List<Party> }
+pub data View { summary: Summary, rows: List<Row> }
+
+fn Round.summary(self) -> Summary {
+  Summary {
+    version: @version,
+    valuation: @solved.terms.valuation,
+    pool_percent: @solved.terms.pool,
+    raised: @solved.terms.raised(),
+    price: @solved.price,
+    held: @solved.rows.sum(row => row.party.held),
+    issued: @solved.rows.sum(row => row.bought),
+    pool: @solved.pool,
+    total: @solved.total,
+  }
+}
 
 // Returns none if the caller may see nothing.
 pub fn Round.view_for(self, caller: Caller) -> View? {
   if not @admits(caller) { return none }
-  View {
-    version: @version,
-    valuation: @terms.valuation,
-    held: @terms.parties.sum(party => party.held),
-    rows: @terms.parties.filter(party => caller.role is :founder or party.name == caller.name),
-  }
+  rows = @solved.rows.filter(row => caller.role is :founder or row.party.name == caller.name)
+  View { summary: @summary(), rows }
 }

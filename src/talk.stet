@@ -72,7 +72,7 @@ fn follow_round(edit connection: listener.Connection, caller: Caller) {
 }
 
 fn run_line(caller: Caller, line: [u8]) -> Text {
-  command = requests.parse_command(line)
+  command = requests.parse_command(line, caller.name)
   version = database.change(rules.no_caller(), (state, _) => state.run(caller, command))
   "OK {version}"
 }

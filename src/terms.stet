@@ -8,6 +8,8 @@ pub const max_shares = 1_000_000_000_000
 pub type Usd = Decimal(2)
 pub type Money = Usd where 0 <= it <= 1_000_000_000_000
 pub type PositiveMoney = Usd where 0 < it <= 1_000_000_000_000
+pub type Percentage = Decimal(2)
+pub type Percent = Percentage where 0 <= it < 100
 pub type Shares = Int where 0 <= it <= max_shares
 
 // A name has no spaces or control characters, so it can't pass for another field or line.
@@ -19,15 +21,25 @@ fn is_name(text: Str) -> Bool {
 
 pub data Party {
   name: Name,
-  held: Shares = 0,  // The shares that they had before the round.
+  held: Shares = 0,       // The shares that they had before the round.
+  investment: Money = 0,  // Their new money.
 }
 
 pub data Terms {
   valuation: PositiveMoney,  // Before the new money.
+  pool: Percent = 0,         // The staff's part of the company after the round.
   parties: List<Party>,
 } where parties.size <= max_parties
 
-pub type Change = add(name: Name) | remove(name: Name) | set_held(name: Name, shares: Shares)
+pub type Change =
+  | add(name: Name)
+  | remove(name: Name)
+  | set_held(name: Name, shares: Shares)
+  | set_investment(name: Name, amount: Money)
+  | set_valuation(PositiveMoney)
+  | set_pool(Percent)
+
+pub fn Terms.raised(self) -> Usd { @parties.sum(party => party.investment) }
 
 pub fn Terms.has_party(self, name: Name) -> Bool { @parties.any(party => party.name == name) }
 
@@ -37,7 +49,7 @@ fn Terms.position(self, name: Name) -> Int {
 
 // Returns the terms as they'd be after a change.
 pub fn Terms.changed(self, change: Change) -> Terms {
-  var valuation = @valuation, parties = @parties
+  var valuation = @valuation, pool = @pool, parties = @parties
   match change {
     :add(name) => {
       if @has_party(name) { fail Refusal.already_added }
@@ -46,7 +58,10 @@ pub fn Terms.changed(self, change: Change) -> Terms {
     }
     :remove(name) => _ = parties.remove(@position(name))
     :set_held(name, shares) => parties[@position(name)].held = shares
+    :set_investment(name, amount) => parties[@position(name)].investment = amount
+    :set_valuation(amount) => valuation = amount
+    :set_pool(percent) => pool = percent
   }
 
-  Terms { valuation, parties }
+  Terms { valuation, pool, parties }
 }
