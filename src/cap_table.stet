@@ -1,11 +1,18 @@
 // Works out who owns what under a set of terms.
 //
-// Every price is a valuation divided by the *capitalization*, which is the number of shares before
-// the staff pool and the new money. Prices are kept as that exact fraction, and are only rounded
+// Every price is a valuation divided by the *capitalization*, which is the shares already held plus
+// those that the notes convert into. Prices are kept as that exact fraction, and are only rounded
 // to be shown.
+//
+// The notes' shares depend on the prices, and the prices on the notes' shares. But the valuations
+// don't depend on either, and a note that converts at a valuation gets amount / valuation of the
+// capitalization. So one equation settles them all, with no iteration:
+//
+//     capitalization = held / (1 - the sum of the notes' fractions)
+import big { Integer }
 import server/store
 import ./refusal { Refusal }
-import ./terms { max_shares, Money, Party, Percent, Shares, Terms }
+import ./terms { max_shares, Money, Note, Party, Percent, Shares, Terms }
 
 const whole = 10_000  // 100%, in the units of a Percent.
 
@@ -14,13 +21,20 @@ const whole = 10_000  // 100%, in the units of a Percent.
 const units_per_cent = whole * whole
 type Valuation = i128 where 1 <= it <= 10_000_000_000_000_000_000_000
 
+// The valuation that the new money pays, which can still have a discount taken off it exactly.
+type RoundValuation = Valuation where it % whole == 0
+
 type PositiveShares = Int where 1 <= it <= max_shares
 
 pub type Price = Decimal(6)  // In dollars for one share.
 
-pub data Row { party: Party, bought: Shares }
+pub type Basis = discount | cap
+pub data Conversion { shares: Shares, basis: Basis, price: Price }
+pub data Row { party: Party, conversion: Conversion?, bought: Shares }
 
-pub fn Row.shares(self) -> Int { @party.held + @bought }
+pub fn Row.converted(self) -> Shares { @conversion?.shares else 0 }
+
+pub fn Row.shares(self) -> Int { @party.held + @converted() + @bought }
 
 pub type CapTable {
   pub readonly terms: Terms,
@@ -37,11 +51,18 @@ pub fn solve(terms: Terms) -> CapTable {
   if held == 0 { fail Refusal.no_shares_held }
 
   valuation = round_valuation(terms)
-  capitalization = PositiveShares.of(held) else fail Refusal.too_many_shares
+  capitalization = solve_capitalization(held, terms.parties, valuation)
 
   var rows = List<Row>()
   for party in terms.parties {
-    rows.push(Row { party, bought: shares_for(party.investment, valuation, capitalization) })
+    conversion: Conversion? = if party.note is some(note) {
+      convert(note, valuation, capitalization)
+    } else {
+      none
+    }
+
+    bought = shares_for(party.investment, valuation, capitalization)
+    rows.push(Row { party, conversion, bought })
   }
 
   owned = Shares.of(rows.sum(row => row.shares())) else fail Refusal.too_many_shares
@@ -52,12 +73,47 @@ pub fn solve(terms: Terms) -> CapTable {
 
 // What the capitalization is worth at the round's price. That's the pre-money valuation less the
 // pool, whose value is a percentage of the post-money valuation.
-fn round_valuation(terms: Terms) -> Valuation {
+fn round_valuation(terms: Terms) -> RoundValuation {
   pre_money = i128(terms.valuation.units)
   post_money = pre_money + terms.raised().units
   left = pre_money * whole - post_money * terms.pool.units
   if left <= 0 { fail Refusal.oversubscribed }
   left * whole
+}
+
+// The lower of a note's two valuations, since that gives it more shares. A tie goes to the
+// discount.
+fn best_valuation(note: Note, round: RoundValuation) -> (Valuation, Basis) {
+  discounted = round / whole * (whole - note.discount.units)
+  cap = note.cap else return (discounted, :discount)
+  capped = i128(cap.units) * units_per_cent
+  if capped < discounted { (capped, :cap) } else { (discounted, :discount) }
+}
+
+// Solves the equation at the top of this file, and rounds down. The fractions are added exactly,
+// which takes big integers, because three rounded thirds would leave room where there's none.
+fn solve_capitalization(held: Int, parties: [Party], round: RoundValuation) -> PositiveShares {
+  var numerator = Integer.from_int(0), denominator = Integer.from_int(1)
+  for party in parties {
+    note = party.note else continue
+    amount = Integer.from_i128(i128(note.amount.units) * units_per_cent)
+    valuation = Integer.from_i128(best_valuation(note, round).0)
+    numerator = numerator.mul(valuation).add(amount.mul(denominator))
+    denominator = denominator.mul(valuation)
+  }
+
+  left = denominator.sub(numerator)
+  if left.sign() <= 0 { fail Refusal.oversubscribed }
+
+  division = denominator.mul_int(held).div_rem_floor(left) else panic("`left` is positive")
+  shares = division.quotient.to_int() else fail Refusal.too_many_shares
+  PositiveShares.of(shares) else fail Refusal.too_many_shares
+}
+
+fn convert(note: Note, round: RoundValuation, capitalization: PositiveShares) -> Conversion {
+  (valuation, basis) = best_valuation(note, round)
+  shares = shares_for(note.amount, valuation, capitalization)
+  Conversion { shares, basis, price: shown_price(valuation, capitalization) }
 }
 
 // The most whole shares that an amount pays for.

@@ -1,4 +1,4 @@
-import ./terms { PositiveMoney }
+import ./terms { Name, PositiveMoney }
 
 fn terms_of(valuation: PositiveMoney, pool: Percent, parties: List<Party>) -> Terms {
   Terms { valuation, pool, parties }
@@ -39,4 +39,48 @@ test "a company can have a trillion shares, and no more" {
   expect solve(terms_of(100, 0, [most, ann])) fails :too_many_shares
   expect solve(terms_of(100, 0.01, [most])) fails :too_many_shares
   expect solve(terms_of(0.01, 0, [most, rich])) fails :too_many_shares
+}
+
+fn backer(name: Name, amount: PositiveMoney, discount: Percent, cap: PositiveMoney?) -> Party {
+  Party { name, note: Note { amount, discount, cap } }
+}
+
+test "a capped note, a discounted note, the pool and the new money are solved together" {
+  solved = solve(terms_of(11_500_000, 10, [
+    ann,
+    backer("eve", 1_000_000, 20, 5_000_000),
+    backer("joe", 800_000, 20, 9_000_000),
+    Party { name: "ivy", investment: 3_500_000 },
+  ]))
+  expect solved.price == 1
+  expect solved.rows[1].conversion == Conversion { shares: 2_000_000, basis: :cap, price: 0.5 }
+  expect solved.rows[2].conversion == Conversion { shares: 1_000_000, basis: :discount, price: 0.8 }
+  expect solved.shares() == [7_000_000, 2_000_000, 1_000_000, 3_500_000]
+  expect solved.pool == 1_500_000 and solved.total == 15_000_000
+}
+
+test "a cap takes over one cent past the point where it ties with the discount" {
+  parties: List<Party> = [ann, backer("eve", 1_000_000, 20, 8_000_000)]
+  expect solve(terms_of(10_000_000, 0, parties)).rows[1].conversion?.basis == :discount
+  expect solve(terms_of(10_000_000.01, 0, parties)).rows[1].conversion?.basis == :cap
+}
+
+test "in a round below the cap, a note with no discount pays the round's price" {
+  both = Party { ..backer("eve", 1_000_000, 0, 50_000_000), held: 5, investment: 1_000_000 }
+  row = solve(terms_of(8_000_000, 0, [ann, both])).rows[1]
+  expect row.converted() == 1_000_000 and row.bought == 1_000_000
+  expect row.shares() == 2_000_005
+}
+
+test "thirds are exact, so two leave a third and three leave nothing" {
+  thirds: List<Party> = [ann, backer("a", 1, 0, 3), backer("b", 1, 0, 3), backer("c", 1, 0, 3)]
+  expect solve(terms_of(100, 0, copy thirds[..3])).shares() == [7_000_000, 7_000_000, 7_000_000]
+  expect solve(terms_of(100, 0, thirds)) fails :oversubscribed
+}
+
+test "notes that take nearly everything are solved, until there are too many shares" {
+  nearly_all = backer("eve", 9_999_999_999.99, 0, none)
+  one = Party { name: "ann", held: 1 }
+  expect solve(terms_of(10_000_000_000, 0, [one, nearly_all])).shares() == [1, max_shares - 1]
+  expect solve(terms_of(10_000_000_000, 0, [ann, nearly_all])) fails :too_many_shares
 }

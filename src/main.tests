@@ -92,7 +92,7 @@ test "an investor can't edit the records, or learn from a refusal who is in them
   with_server(() => {
     open_round()
     for name in ["eve", "ivy", "joe"] {
-      for command in ["ADD {name}", "REMOVE {name}", "HOLD {name} 5"] {
+      for command in ["ADD {name}", "REMOVE {name}", "HOLD {name} 5", "NOTE {name} 5 0 none"] {
         expect send("eve", command) == "ERR forbidden\n"
       }
     }
@@ -133,6 +133,28 @@ test "any party can move the valuation and the pool, and each sets their own inv
     for command in ["VALUATION 1", "POOL 1", "INVEST 1"] {
       expect send("joe", command) == "ERR forbidden\n"
     }
+  })
+}
+
+test "a backer is sent how their note converts, and other investors aren't" {
+  with_server(() => {
+    open_round()
+    expect ask("ann", "NOTE eve 1000000 20 4000000") == "OK 4"
+    expect receive("eve").lines()[1]
+      == "ROW eve shares=200 percent=25.0000 held=0 invested=0.00 bought=0"
+        + " note=1000000.00 discount=20.00 cap=4000000.00 converted=200 by=cap at=5000.000000"
+    expect receive("ivy") == """
+      MODEL version=4 valuation=8000000.00 pool=0.00 raised=0.00 price=10000.000000
+      ROW ivy shares=0 percent=0.0000 held=0 invested=0.00 bought=0
+      TOTAL shares=800 held=600 issued=200 pool=0
+      END
+
+      """
+
+    expect ask("ann", "NOTE eve 1600000 20 none") == "OK 5"
+    expect receive("eve").contains(" cap=none converted=200 by=discount at=8000.000000\n")
+    expect ask("ann", "NOTE eve none") == "OK 6"
+    expect not receive("eve").contains("note=")
   })
 }
 

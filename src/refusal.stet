@@ -9,5 +9,5 @@ pub type Refusal =
   | already_added
   | too_many_parties
   | no_shares_held  // Nobody would hold a share before the round, so a share has no price.
-  | oversubscribed  // The pool would be worth all of the pre-money valuation.
+  | oversubscribed  // The pool and the notes would be worth all of the pre-money valuation.
   | too_many_shares

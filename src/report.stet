@@ -20,7 +20,15 @@ fn row_line(row: Row, total: Int) -> Text {
   percent = Ownership.from_ratio(100 * row.shares(), total, :half_up)
     else panic("a row is part of a total that isn't 0")
   "ROW {row.party.name} shares={row.shares()} percent={percent} held={row.party.held}"
-    + " invested={row.party.investment} bought={row.bought}\n"
+    + " invested={row.party.investment} bought={row.bought}{note_fields(row)}\n"
+}
+
+fn note_fields(row: Row) -> Text {
+  note = row.party.note else return ""
+  conversion = row.conversion else panic("every note converts")
+  cap = if note.cap is some(amount) { "{amount}" } else { "none" }
+  " note={note.amount} discount={note.discount} cap={cap} converted={conversion.shares}"
+    + " by={conversion.basis.name} at={conversion.price}"
 }
 
 fn total_line(summary: Summary) -> Text {

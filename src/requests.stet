@@ -1,7 +1,7 @@
 // Parses a client's lines. README.md lists the commands.
 import ./refusal { Refusal }
 import ./state { Command }
-import ./terms { Money, Name, Percent, Percentage, PositiveMoney, Shares, Usd }
+import ./terms { Money, Name, Note, Percent, Percentage, PositiveMoney, Shares, Usd }
 
 // Returns the token in a connection's first line.
 pub fn parse_login(line: [u8]) -> Text? {
@@ -16,6 +16,9 @@ pub fn parse_command(line: [u8], sender: Name) -> Command {
     ["ADD", name] => :change(:add(parse_name(name)))
     ["REMOVE", name] => :change(:remove(parse_name(name)))
     ["HOLD", name, shares] => :change(:set_held(parse_name(name), parse_shares(shares)))
+    ["NOTE", name, "none"] => :change(:set_note(parse_name(name), none))
+    ["NOTE", name, amount, discount, cap] =>
+      :change(:set_note(parse_name(name), parse_note(amount, discount, cap)))
     ["INVEST", amount] => :change(:set_investment(sender, parse_money(amount)))
     ["VALUATION", amount] => :change(:set_valuation(parse_positive_money(amount)))
     ["POOL", percent] => :change(:set_pool(parse_percent(percent)))
@@ -25,10 +28,18 @@ pub fn parse_command(line: [u8], sender: Name) -> Command {
 }
 
 fn is_command(word: Str) -> Bool {
-  word is "START" | "ADD" | "REMOVE" | "HOLD" | "INVEST" | "VALUATION" | "POOL"
+  word is "START" | "ADD" | "REMOVE" | "HOLD" | "NOTE" | "INVEST" | "VALUATION" | "POOL"
 }
 
 fn parse_name(word: Str) -> Name { Name.of(word) else fail Refusal.bad_arguments }
+
+fn parse_note(amount: Str, discount: Str, cap: Str) -> Note {
+  Note {
+    amount: parse_positive_money(amount),
+    discount: parse_percent(discount),
+    cap: if cap == "none" { none } else { parse_positive_money(cap) },
+  }
+}
 
 fn parse_money(word: Str) -> Money {
   Money.of(Usd.read(word) else fail Refusal.bad_arguments) else fail Refusal.bad_arguments

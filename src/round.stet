@@ -23,7 +23,7 @@ pub fn start(caller: Caller, valuation: PositiveMoney, held: Shares) -> Round {
 
 fn may_make(caller: Caller, change: Change) -> Bool {
   match change {
-    :add(_) | :remove(_) | :set_held(_, _) => caller.role is :founder
+    :add(_) | :remove(_) | :set_held(_, _) | :set_note(_, _) => caller.role is :founder
     :set_investment(name, _) => name == caller.name
     :set_valuation(_) | :set_pool(_) => true
   }
@@ -54,7 +54,7 @@ pub data Summary {
   raised: Usd,
   price: Price,
   held: Int,
-  issued: Int,
+  issued: Int,  // For notes and new money together, since a sole backer's total would be their row.
   pool: Shares,
   total: Shares,
 }
@@ -70,7 +70,7 @@ fn Round.summary(self) -> Summary {
     raised: @solved.terms.raised(),
     price: @solved.price,
     held: @solved.rows.sum(row => row.party.held),
-    issued: @solved.rows.sum(row => row.bought),
+    issued: @solved.rows.sum(row => row.converted() + row.bought),
     pool: @solved.pool,
     total: @solved.total,
   }

@@ -19,9 +19,13 @@ fn is_name(text: Str) -> Bool {
   1 <= text.size <= 32 and text.bytes.all(c => c is 'a'..='z' | '0'..='9' | '-')
 }
 
+// Money that an early backer has already put in, which converts to shares in this round.
+pub data Note { amount: PositiveMoney, discount: Percent, cap: PositiveMoney? }
+
 pub data Party {
   name: Name,
-  held: Shares = 0,       // The shares that they had before the round.
+  held: Shares = 0,  // The shares that they had before the round.
+  note: Note? = none,
   investment: Money = 0,  // Their new money.
 }
 
@@ -35,6 +39,7 @@ pub type Change =
   | add(name: Name)
   | remove(name: Name)
   | set_held(name: Name, shares: Shares)
+  | set_note(name: Name, note: Note?)
   | set_investment(name: Name, amount: Money)
   | set_valuation(PositiveMoney)
   | set_pool(Percent)
@@ -58,6 +63,7 @@ pub fn Terms.changed(self, change: Change) -> Terms {
     }
     :remove(name) => _ = parties.remove(@position(name))
     :set_held(name, shares) => parties[@position(name)].held = shares
+    :set_note(name, note) => parties[@position(name)].note = note
     :set_investment(name, amount) => parties[@position(name)].investment = amount
     :set_valuation(amount) => valuation = amount
     :set_pool(percent) => pool = percent
