@@ -1,6 +1,7 @@
 // These tests run the real main on a simulated network, disk and clock. Each connection is named
 // after whoever uses it. Ann and Bob are founders, and the others are investors.
-import server/scenarios { checkpoint, power_loss, send_sigterm, start, write_bytes }
+import tasks
+import server/scenarios { checkpoint, close, power_loss, send_sigterm, start, write_bytes }
 
 with scenarios
 
@@ -39,8 +40,8 @@ test "a founder starts the round, and the other founder is sent it" {
 
     model = """
       MODEL version=1 valuation=8000000.00 pool=0.00 raised=0.00 price=80000.000000
-      ROW ann shares=100 percent=100.0000 held=100 invested=0.00 bought=0
-      TOTAL shares=100 held=100 issued=0 pool=0
+      ROW ann shares=100 percent=100.0000 held=100 invested=0.00 bought=0 agreed=no
+      TOTAL shares=100 held=100 issued=0 pool=0 agreed=0/1
       END
 
       """
@@ -123,8 +124,8 @@ test "any party can move the valuation and the pool, and each sets their own inv
     expect send("ivy", "INVEST 2000000") == """
       OK 7
       MODEL version=7 valuation=7000000.00 pool=10.00 raised=3000000.00 price=10000.000000
-      ROW ivy shares=200 percent=20.0000 held=0 invested=2000000.00 bought=200
-      TOTAL shares=1000 held=600 issued=300 pool=100
+      ROW ivy shares=200 percent=20.0000 held=0 invested=2000000.00 bought=200 agreed=no
+      TOTAL shares=1000 held=600 issued=300 pool=100 agreed=0/3
       END
 
       """
@@ -141,12 +142,12 @@ test "a backer is sent how their note converts, and other investors aren't" {
     open_round()
     expect ask("ann", "NOTE eve 1000000 20 4000000") == "OK 4"
     expect receive("eve").lines()[1]
-      == "ROW eve shares=200 percent=25.0000 held=0 invested=0.00 bought=0"
+      == "ROW eve shares=200 percent=25.0000 held=0 invested=0.00 bought=0 agreed=no"
         + " note=1000000.00 discount=20.00 cap=4000000.00 converted=200 by=cap at=5000.000000"
     expect receive("ivy") == """
       MODEL version=4 valuation=8000000.00 pool=0.00 raised=0.00 price=10000.000000
-      ROW ivy shares=0 percent=0.0000 held=0 invested=0.00 bought=0
-      TOTAL shares=800 held=600 issued=200 pool=0
+      ROW ivy shares=0 percent=0.0000 held=0 invested=0.00 bought=0 agreed=no
+      TOTAL shares=800 held=600 issued=200 pool=0 agreed=0/3
       END
 
       """
@@ -167,6 +168,88 @@ test "a change that can't be solved is refused, and nobody is sent anything" {
     expect send("ann", "REMOVE ann") == "ERR no_shares_held\n"
     expect send("ann", "HOLD ann 1000000000000") == "ERR too_many_shares\n"
     expect receive("eve") == ""
+  })
+}
+
+// What a founder who connects now is sent.
+fn founders_view() -> Text {
+  view = log_in("bob")
+  close("bob")
+  view
+}
+
+test "founders see who has agreed, and an investor sees how many have" {
+  with_server(() => {
+    open_round()
+    expect ask("eve", "AGREE 3") == "OK 3"
+    expect send("eve", "AGREE 3") == "OK 3\n"
+    seen_by_ivy = receive("ivy")
+    expect seen_by_ivy.contains("agreed=no\n") and seen_by_ivy.contains("agreed=1/3\n")
+    rows = founders_view().lines().filter_map(line => Text(try line.strip_prefix("ROW ")))
+    expect rows.map(row => row.ends_with("agreed=yes")) == [false, true, false]
+
+    expect ask("eve", "RETRACT") == "OK 3"
+    expect receive("ivy").contains("agreed=0/3\n")
+  })
+}
+
+test "every kind of change clears everyone's agreement" {
+  with_server(() => {
+    open_round()
+    for name in ["ann", "eve", "ivy"] { expect ask(name, "AGREE 3") == "OK 3" }
+    expect founders_view().contains("agreed=3/3")
+
+    change = each(
+      "VALUATION 9",
+      "POOL 1",
+      "INVEST 0.01",
+      "HOLD eve 1",
+      "NOTE eve 1 0 none",
+      "ADD joe",
+      "REMOVE ivy",
+    )
+    expect ask("ann", change) == "OK 4"
+    expect receive("eve").contains("agreed=0/")
+    expect not founders_view().contains("agreed=yes")
+  })
+}
+
+test "agreement outlasts a command that changes nothing, but not a change that's undone" {
+  with_server(() => {
+    open_round()
+    expect ask("eve", "AGREE 3") == "OK 3"
+    expect ask("ann", "VALUATION 8000000.00") == "OK 3"
+    expect ask("ann", "REMOVE ann") == "ERR no_shares_held"
+    expect founders_view().contains("agreed=1/3")
+
+    expect ask("ann", "POOL 5") == "OK 4"
+    expect ask("ann", "POOL 0") == "OK 5"
+    for version in [3, 4, 6] { expect ask("eve", "AGREE {version}") == "ERR wrong_version" }
+    expect founders_view().contains("agreed=0/3")
+  })
+}
+
+test "only someone with a row can agree" {
+  with_server(() => {
+    open_round()
+    name = each("bob", "joe")
+    _ = log_in(name)
+    for command in ["AGREE 3", "AGREE 9", "RETRACT"] {
+      expect ask(name, command) == "ERR forbidden"
+    }
+  })
+}
+
+test "an agreement that races with a change never counts for the new terms" {
+  with_server(() => {
+    open_round()
+    (agreement, change) = simulate(only: [], () => {
+      tasks.all(() => ask("eve", "AGREE 3"), () => ask("ann", "POOL 5"))
+    })
+
+    expect agreement is "OK 3" | "ERR wrong_version"
+    expect change == "OK 4"
+    expect founders_view().contains("agreed=0/3")
   })
 }
 

@@ -11,3 +11,4 @@ pub type Refusal =
   | no_shares_held  // Nobody would hold a share before the round, so a share has no price.
   | oversubscribed  // The pool and the notes would be worth all of the pre-money valuation.
   | too_many_shares
+  | wrong_version  // The terms aren't the ones that the caller tried to agree to.

@@ -1,13 +1,13 @@
 // Writes a caller's view as the lines that they're sent.
 import ./cap_table { Row }
-import ./round { Summary, View }
+import ./round { Entry, Summary, View }
 
 type Ownership = Decimal(4)  // As a percentage.
 
 pub fn render(visible: View?) -> Text {
-  View { summary, rows } = visible else return "WAITING\n"
+  View { summary, entries } = visible else return "WAITING\n"
   var text = model_line(summary)
-  for row in rows { text.add(row_line(row, summary.total)) }
+  for entry in entries { text.add(row_line(entry, summary.total)) }
   text + total_line(summary) + "END\n"
 }
 
@@ -16,11 +16,13 @@ fn model_line(summary: Summary) -> Text {
     + " raised={summary.raised} price={summary.price}\n"
 }
 
-fn row_line(row: Row, total: Int) -> Text {
+fn row_line(entry: Entry, total: Int) -> Text {
+  row = entry.row
+  agreed = if entry.has_agreed { "yes" } else { "no" }
   percent = Ownership.from_ratio(100 * row.shares(), total, :half_up)
     else panic("a row is part of a total that isn't 0")
   "ROW {row.party.name} shares={row.shares()} percent={percent} held={row.party.held}"
-    + " invested={row.party.investment} bought={row.bought}{note_fields(row)}\n"
+    + " invested={row.party.investment} bought={row.bought} agreed={agreed}{note_fields(row)}\n"
 }
 
 fn note_fields(row: Row) -> Text {
@@ -32,5 +34,6 @@ fn note_fields(row: Row) -> Text {
 }
 
 fn total_line(summary: Summary) -> Text {
-  "TOTAL shares={summary.total} held={summary.held} issued={summary.issued} pool={summary.pool}\n"
+  "TOTAL shares={summary.total} held={summary.held} issued={summary.issued} pool={summary.pool}"
+    + " agreed={summary.agreed}/{summary.parties}\n"
 }

@@ -22,13 +22,16 @@ pub fn parse_command(line: [u8], sender: Name) -> Command {
     ["INVEST", amount] => :change(:set_investment(sender, parse_money(amount)))
     ["VALUATION", amount] => :change(:set_valuation(parse_positive_money(amount)))
     ["POOL", percent] => :change(:set_pool(parse_percent(percent)))
+    ["AGREE", version] => :agree(parse_number(version))
+    ["RETRACT"] => :retract
     [word, ..] if is_command(word) => fail Refusal.bad_arguments
     else => fail Refusal.unknown_command
   }
 }
 
 fn is_command(word: Str) -> Bool {
-  word is "START" | "ADD" | "REMOVE" | "HOLD" | "NOTE" | "INVEST" | "VALUATION" | "POOL"
+  word is "START" | "ADD" | "REMOVE" | "HOLD" | "NOTE" | "INVEST" | "VALUATION" | "POOL" | "AGREE"
+    | "RETRACT"
 }
 
 fn parse_name(word: Str) -> Name { Name.of(word) else fail Refusal.bad_arguments }
@@ -53,6 +56,8 @@ fn parse_percent(word: Str) -> Percent {
   Percent.of(Percentage.read(word) else fail Refusal.bad_arguments) else fail Refusal.bad_arguments
 }
 
+fn parse_number(word: Str) -> Int { word.parse_digits(10) else fail Refusal.bad_arguments }
+
 fn parse_shares(word: Str) -> Shares {
-  Shares.of(word.parse_digits(10) else fail Refusal.bad_arguments) else fail Refusal.bad_arguments
+  Shares.of(parse_number(word)) else fail Refusal.bad_arguments
 }

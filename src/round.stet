@@ -3,11 +3,12 @@ import server/store
 import ./access { Caller }
 import ./cap_table { CapTable, Price, Row }
 import ./refusal { Refusal }
-import ./terms { Change, Party, Percent, PositiveMoney, Shares, Terms, Usd }
+import ./terms { Change, Name, Party, Percent, PositiveMoney, Shares, Terms, Usd }
 
 pub type Round {
   pub readonly version: Int,  // Counts from 1, and goes up with each change to the terms.
   solved: CapTable,           // Saved with its terms, so a later release shows the same figures.
+  agreed: Set<Name> = Set(),
 }
 
 pub Round is store.Row
@@ -42,6 +43,21 @@ pub fn Round.change(edit self, caller: Caller, change: Change) {
   if changed == @solved.terms { return }
   @solved = cap_table.solve(changed)
   @version += 1
+  @agreed = Set()
+}
+
+// ## Agreeing
+
+// The caller names the version that they saw, since a change may be on its way to them.
+pub fn Round.agree(edit self, caller: Caller, version: Int) {
+  if not @solved.terms.has_party(caller.name) { fail Refusal.forbidden }
+  if version != @version { fail Refusal.wrong_version }
+  @agreed.add(caller.name)
+}
+
+pub fn Round.retract(edit self, caller: Caller) {
+  if not @solved.terms.has_party(caller.name) { fail Refusal.forbidden }
+  @agreed.swap_remove(caller.name)
 }
 
 // ## What each party sees
@@ -57,10 +73,14 @@ pub data Summary {
   issued: Int,  // For notes and new money together, since a sole backer's total would be their row.
   pool: Shares,
   total: Shares,
+  parties: Int,
+  agreed: Int,
 }
 
+pub data Entry { row: Row, has_agreed: Bool }
+
 // All that one caller is sent.
-pub data View { summary: Summary, rows: List<Row> }
+pub data View { summary: Summary, entries: List<Entry> }
 
 fn Round.summary(self) -> Summary {
   Summary {
@@ -73,6 +93,8 @@ fn Round.summary(self) -> Summary {
     issued: @solved.rows.sum(row => row.converted() + row.bought),
     pool: @solved.pool,
     total: @solved.total,
+    parties: @solved.rows.size,
+    agreed: @agreed.size,
   }
 }
 
@@ -80,5 +102,6 @@ fn Round.summary(self) -> Summary {
 pub fn Round.view_for(self, caller: Caller) -> View? {
   if not @admits(caller) { return none }
   rows = @solved.rows.filter(row => caller.role is :founder or row.party.name == caller.name)
-  View { summary: @summary(), rows }
+  entries = rows.map(row => Entry { row, has_agreed: @agreed.has(row.party.name) })
+  View { summary: @summary(), entries }
 }

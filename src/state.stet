@@ -11,12 +11,24 @@ pub type State { round: Round? = none }
 pub State is store.Tables
 
 pub State is saved_state.Stored {
-  fn rules(_before: State, _after: State, edit _tx: saved_state.Tx) {}
+  fn rules(before: State, after: State, edit tx: saved_state.Tx) {
+    // If a version came round twice, a late AGREE could count for terms that its sender never saw.
+    tx.guard_rule("the version never goes back", after.version() >= before.version())
+  }
 }
 
 pub const database = saved_state.Database<State>.new()
 
-pub type Command = start(valuation: PositiveMoney, held: Shares) | change(Change)
+pub type Command =
+  | start(valuation: PositiveMoney, held: Shares)
+  | change(Change)
+  | agree(version: Int)
+  | retract
+
+fn State.round_to_edit(edit self) -> edit Round fails Refusal {
+  edit current = @round else fail Refusal.not_started
+  current
+}
 
 // Returns the version of the terms after the command.
 pub fn State.run(edit self, caller: Caller, command: Command) -> Int {
@@ -25,14 +37,16 @@ pub fn State.run(edit self, caller: Caller, command: Command) -> Int {
       started = round.start(caller, valuation, held)
       if @round is not none { fail Refusal.already_started }
       @round = started
-      started.version
     }
-    :change(change) => {
-      edit current = @round else fail Refusal.not_started
-      current.change(caller, change)
-      current.version
-    }
+    :change(change) => @round_to_edit().change(caller, change)
+    :agree(version) => @round_to_edit().agree(caller, version)
+    :retract => @round_to_edit().retract(caller)
   }
+
+  @version()
 }
+
+// This is 0 until the round is started.
+fn State.version(self) -> Int { @round?.version else 0 }
 
 pub fn State.view_for(self, caller: Caller) -> View? { (try @round).view_for(caller) }
