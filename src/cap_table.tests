@@ -1,4 +1,4 @@
-import ./terms { Name, PositiveMoney }
+import ./terms { Name, Percentage, PositiveMoney, Usd }
 
 fn terms_of(valuation: PositiveMoney, pool: Percent, parties: List<Party>) -> Terms {
   Terms { valuation, pool, parties }
@@ -83,4 +83,72 @@ test "notes that take nearly everything are solved, until there are too many sha
   one = Party { name: "ann", held: 1 }
   expect solve(terms_of(10_000_000_000, 0, [one, nearly_all])).shares() == [1, max_shares - 1]
   expect solve(terms_of(10_000_000_000, 0, [ann, nearly_all])) fails :too_many_shares
+}
+
+// ## A plain model
+// It works as a spreadsheet with circular references does: in floats and fractional shares, going
+// round the definitions until they settle.
+
+data Estimate { price: F64, shares: List<F64>, pool: F64, total: F64 }
+
+fn estimate(terms: Terms) -> Estimate {
+  held = F64(terms.parties.sum(party => party.held))
+  var converted = 0.0
+  var latest = Estimate { price: 0.0, shares: [], pool: 0.0, total: 0.0 }
+  for _ in 0..500 {
+    price = F64(terms.valuation) / (held + converted + latest.pool)
+    from_notes = terms.parties.map(party => {
+      note = party.note else return 0.0
+      by_discount = F64(note.amount) / (price * (1.0 - F64(note.discount) / 100.0))
+      cap = note.cap else return by_discount
+      max(by_discount, F64(note.amount) / (F64(cap) / (held + converted)))
+    })
+
+    shares = List.filled_by(terms.parties.size, i => {
+      F64(terms.parties[i].held) + from_notes[i] + F64(terms.parties[i].investment) / price
+    })
+
+    converted = from_notes.sum()
+    total = shares.sum() + latest.pool
+    latest = Estimate { price, shares, pool: total * F64(terms.pool) / 100.0, total }
+  }
+
+  latest
+}
+
+// A u8 or a u16 is scaled to each of these, so that the round is one where the model settles.
+data Sample { held: u16, investment: u16, note: (u16, u8, u8?)? }
+
+fn Sample.party(self) -> Party {
+  var party = Party { name: "p", held: @held, investment: Usd.units(Int(@investment) * 1_001) }
+  if @note is some((amount, discount, cap)) {
+    party.note = Note {
+      amount: Usd.units(1 + Int(amount) * 301),
+      discount: Percentage.units(Int(discount) * 19),
+      cap: if cap is some(steps) { Usd(2_000_000 + Int(steps) * 50_000) } else { none },
+    }
+  }
+
+  party
+}
+
+test "the solution agrees with a spreadsheet's" (valuation: u16, pool: u8, samples: [Sample; 5]) {
+  proposed = terms_of(
+    Usd(5_000_000 + Int(valuation) * 333),
+    Percentage.units(Int(pool) * 9),
+    [ann] + samples.map(sample => sample.party()),
+  )
+  solved = solve(proposed)
+  expected = estimate(proposed)
+
+  // A note or a purchase loses under a share by rounding, and a small part of one because the
+  // capitalization is rounded too. The pool follows the sum of those, and is then rounded up.
+  expect (F64(solved.price) - expected.price).abs() < 0.000_001
+  for i, row in solved.rows { expect -0.001 < expected.shares[i] - F64(row.shares()) < 2.5 }
+  expect -1.001 < expected.pool - F64(solved.pool) < 4.0
+}
+
+test "any terms are solved or refused, and never panic" (proposed: Terms) {
+  solved = solve(proposed) catch _ { return }
+  expect solved.shares().sum() + solved.pool == solved.total
 }

@@ -1,7 +1,10 @@
 // These tests run the real main on a simulated network, disk and clock. Each connection is named
 // after whoever uses it. Ann and Bob are founders, and the others are investors.
 import tasks
-import server/scenarios { checkpoint, close, power_loss, send_sigterm, start, write_bytes }
+import server/scenarios {
+  checkpoint, close, power_loss, send_sigterm, set_disk_fault, start, write_bytes,
+  write_bytes_until,
+}
 
 with scenarios
 
@@ -296,6 +299,61 @@ test "a round survives a power failure" {
     power_loss()
     start([])
     expect log_in("bob").contains("MODEL version=1 valuation=8000000.00")
+  })
+}
+
+test "parties who change the terms at once lose none of each other's changes" {
+  with_server(() => {
+    open_round()
+    replies = simulate(only: [], () => {
+      tasks.map(["ann", "eve", "ivy"], name => ask(name, "INVEST 1000000"))
+    })
+
+    expect replies.sorted() == ["OK 4", "OK 5", "OK 6"]
+    expect founders_view().contains("version=6 valuation=8000000.00 pool=0.00 raised=3000000.00")
+  })
+}
+
+test "a party who stops reading holds nobody up, and catches up afterward" {
+  with_server(() => {
+    open_round()
+    changes = List.filled_by(600, i => "VALUATION {i + 1}").join("\n")
+    replies =
+      write_bytes_until("ann", changes + "\n", 5s, reply => reply.bytes().contains("OK 603"))
+    expect replies.bytes().contains("OK 603")
+
+    backlog = receive("eve")
+    expect backlog.count("MODEL") < 600 and backlog.contains("MODEL version=603 ")
+    expect row_names(backlog).all(name => name == "eve")
+  })
+}
+
+test "a change that can't be saved is shown to nobody" {
+  with_server(() => {
+    open_round()
+    set_disk_fault(:full)
+    expect send("ann", "POOL 5") == "ERR not_saved\n"
+    expect receive("eve") == ""
+
+    set_disk_fault(:ok)
+    expect ask("ann", "POOL 7") == "OK 4"
+    expect receive("eve").contains("version=4 valuation=8000000.00 pool=7.00")
+  })
+}
+
+test "whatever fails, a change is saved with its agreements cleared, or not at all" {
+  with_server(() => {
+    open_round()
+    expect ask("eve", "AGREE 3") == "OK 3"
+    reply = simulate(() => ask("ann", "POOL 5"))
+
+    view = founders_view()
+    if view.contains("version=4 valuation=8000000.00 pool=5.00") {
+      expect view.contains("agreed=0/3") and reply != "ERR not_saved"
+    } else {
+      expect view.contains("version=3 valuation=8000000.00 pool=0.00")
+      expect view.contains("agreed=1/3") and reply != "OK 4"
+    }
   })
 }
 

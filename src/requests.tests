@@ -1,0 +1,40 @@
+fn parse(line: Str) -> Command { parse_command(line, "ann") }
+
+expect parse(" POOL \t 12.5 ") == :change(:set_pool(12.5))
+expect parse("INVEST 0") == :change(:set_investment("ann", 0))
+expect parse("INVEST 1000000000000") == :change(:set_investment("ann", 1_000_000_000_000))
+
+expect parse("NOTE eve 5 99.99 none")
+  == :change(:set_note("eve", Note { amount: 5, discount: 99.99, cap: none }))
+
+expect parse("pool 1") fails :unknown_command
+expect parse_command([0xff], "ann") fails :unknown_command
+
+test "an argument that's missing, extra, malformed or out of range is refused" {
+  lines = [
+    "START 1",
+    "START 0 1",
+    "ADD {"a".repeat(33)}",
+    "ADD a=b",
+    "REMOVE",
+    "HOLD eve -1",
+    "HOLD eve 1.5",
+    "HOLD eve 1000000000001",
+    "NOTE eve 5 20",
+    "NOTE eve 0 20 none",
+    "NOTE eve 5 100 none",
+    "NOTE eve 5 20 0",
+    "INVEST eve 5",
+    "INVEST -0.01",
+    "INVEST 0.001",
+    "INVEST 1,000",
+    "VALUATION 1000000000000.01",
+    "VALUATION 1e999",
+    "POOL 100",
+    "POOL 10%",
+    "AGREE",
+    "AGREE 99999999999999999999",
+    "RETRACT 3",
+  ]
+  for line in lines { expect parse(line) fails :bad_arguments }
+}
