@@ -16,6 +16,7 @@ pub const options: listener.Options = listener.Options {
   request_read_timeout: 30s,
   shutdown_timeout: 4s,
   files_per_connection: 0,
+  memory_per_connection: 512 << 10,  // A founder's view of the largest round, and its text.
 }
 
 pub fn handle_connection(edit connection: listener.Connection, accounts: Accounts) {

@@ -1,0 +1,126 @@
+#!/usr/bin/env python3
+"""Runs the largest round through the built server, with every party connected at once.
+
+Each of 499 investors has a note and invests. The result is compared with Python's exact fractions.
+"""
+import asyncio
+import os
+import time
+from fractions import Fraction
+from math import ceil, floor
+
+INVESTORS = [f"investor-{i:023}" for i in range(499)]
+VALUATION, POOL, HELD = 10**12, Fraction("12.34") / 100, 10**11
+
+
+def token(name):
+    return f"{name}-0123456789abcdef"
+
+
+def note(i):
+    """The amount, discount and cap, which all differ so that the fractions don't cancel."""
+    return f"{300_000_000 + 7 * i}.01", f"{i / 10:.2f}", f"{600_000_000_000 + 1_000_003 * i}.07"
+
+
+def investment(i):
+    return 100_000_000 + 13 * i
+
+
+def expected_shares():
+    """Each investor's shares, and the pool."""
+    post_money = VALUATION + sum(investment(i) for i in range(len(INVESTORS)))
+    value = VALUATION - POOL * post_money
+    fractions = []
+    for i in range(len(INVESTORS)):
+        amount, discount, cap = map(Fraction, note(i))
+        fractions.append(max(amount / (value * (1 - discount / 100)), amount / cap))
+
+    capitalization = floor(HELD / (1 - sum(fractions)))
+    price = value / capitalization
+    shares = [floor(f * capitalization) + floor(investment(i) / price) for i, f in enumerate(fractions)]
+    return shares, ceil((HELD + sum(shares)) * POOL / (1 - POOL))
+
+
+class Client:
+    """Reads all that it's sent, and keeps the latest model as a list of each line's fields."""
+
+    async def connect(self, name):
+        self.name, self.model, self.replies = name, [], asyncio.Queue()
+        self.all_agreed = asyncio.Event()
+        self.reader, self.writer = await asyncio.open_connection("127.0.0.1", os.environ["PORT"])
+        self.listening = asyncio.create_task(self.listen())
+        assert (await self.ask(f"LOGIN {token(name)}")).startswith("HELLO")
+        return self
+
+    async def listen(self):
+        lines = []
+        while line := (await self.reader.readline()).decode():
+            if line.startswith(("HELLO", "OK", "ERR")):
+                self.replies.put_nowait(line)
+            elif line.startswith(("MODEL", "ROW", "TOTAL")):
+                lines.append(line)
+                if line.startswith("ROW") and self.name != "ann":
+                    assert line.split()[1] == self.name, f"{self.name} was sent {line}"
+            elif line == "END\n":
+                if lines[-1].endswith("agreed=500/500\n"):
+                    self.model = [dict(w.split("=") for w in each.split() if "=" in w) for each in lines]
+                    self.all_agreed.set()
+                lines = []
+
+    async def ask(self, command):
+        self.writer.write(f"{command}\n".encode())
+        return await self.replies.get()
+
+    async def run(self, command):
+        reply = await self.ask(command)
+        assert reply.startswith("OK"), f"{command}: {reply}"
+        return int(reply.split()[1])
+
+
+async def negotiate():
+    ann = await Client().connect("ann")
+    await ann.run(f"START {VALUATION} {HELD}")
+    for i, name in enumerate(INVESTORS):
+        await ann.run(f"ADD {name}")
+        await ann.run(f"NOTE {name} {' '.join(note(i))}")
+    assert await ann.ask("ADD one-more") == "ERR too_many_parties\n"
+
+    investors = [await Client().connect(name) for name in INVESTORS]
+    everyone = [ann] + investors
+    await asyncio.gather(*(each.run(f"INVEST {investment(i)}") for i, each in enumerate(investors)))
+
+    began = time.monotonic()
+    version = await ann.run("POOL 12.34")
+    print(f"one change took {1000 * (time.monotonic() - began):.0f} ms")
+    await asyncio.gather(*(each.run(f"AGREE {version}") for each in everyone))
+    for each in everyone:
+        await each.all_agreed.wait()
+
+    shares, pool = expected_shares()
+    summary, *rows, total = ann.model
+    assert [int(row["shares"]) for row in rows] == [HELD] + shares
+    assert int(total["pool"]) == pool and int(total["shares"]) == HELD + sum(shares) + pool
+    assert {row["by"] for row in rows[1:]} == {"cap", "discount"}
+    for row, each in zip(rows[1:], investors):
+        assert each.model == [summary, row, total]
+
+
+async def main():
+    tokens = {
+        "FOUNDERS": f"ann:{token('ann')}",
+        "INVESTORS": ",".join(f"{name}:{token(name)}" for name in INVESTORS),
+    }
+    server = await asyncio.create_subprocess_exec(
+        os.environ["PROGRAM"], "--listen", f"127.0.0.1:{os.environ['PORT']}",
+        env=os.environ | tokens, stdout=asyncio.subprocess.PIPE,
+    )
+    try:
+        assert await server.stdout.readline(), "the server didn't start"
+        await asyncio.wait_for(negotiate(), 240)
+    finally:
+        server.terminate()
+        exit_code = await server.wait()
+    assert exit_code == 0, "the server didn't stop cleanly"
+
+
+asyncio.run(main())
