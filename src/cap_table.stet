@@ -43,10 +43,18 @@ pub type CapTable {
   pub readonly pool: Shares,
   pub readonly total: Shares,
 }
+  // The whole shares add up exactly to the company's total.
+  claim @rows.sum(row => row.shares()) + @pool == @total
+
+  // Each party has a row, which keeps the shares that they already held.
+  claim @rows.size == @terms.parties.size
+  claim every i in 0..@rows.size { @rows[i].party == @terms.parties[i] }
 
 pub CapTable is store.Row
 
 pub fn solve(terms: Terms) -> CapTable {
+  claim if succeeds { result.terms == terms }
+
   held = terms.parties.sum(party => party.held)
   if held == 0 { fail Refusal.no_shares_held }
 

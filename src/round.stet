@@ -10,6 +10,10 @@ pub type Round {
   solved: CapTable,           // Saved with its terms, so a later release shows the same figures.
   agreed: Set<Name> = Set(),
 }
+  // Any change to the terms, or to a figure, clears everyone's agreement and has a new version.
+  claim every method {
+    if @solved != old @solved { @agreed.size == 0 and @version > old @version }
+  }
 
 pub Round is store.Row
 
@@ -35,7 +39,32 @@ fn Round.admits(self, caller: Caller) -> Bool {
   caller.role is :founder or @solved.terms.has_party(caller.name)
 }
 
+spec fn only_invested(name: Name, before: [Party], after: [Party]) -> Bool {
+  after.size == before.size and every i in 0..after.size {
+    after[i] == Party { ..before[i], investment: after[i].investment }
+      and (after[i].name == name or after[i] == before[i])
+  }
+}
+
 pub fn Round.change(edit self, caller: Caller, change: Change) {
+  spec before = old @solved.terms.parties
+
+  claim if fails { identical(self, old self) }
+  claim if succeeds { @solved.terms == (old @solved.terms).changed(change) }
+  claim every name: Name {
+    if @agreed.has(name) { (old @agreed).has(name) }
+  }
+
+  // Nobody is put down for an amount that they didn't offer themselves.
+  claim every party in @solved.terms.parties {
+    party.name == caller.name or party.investment == 0 or any was in before {
+      was.name == party.name and was.investment == party.investment
+    }
+  }
+
+  // An investor can't add or remove a party, or touch anyone's shares or note, even their own.
+  claim if caller.role is :investor { only_invested(caller.name, before, @solved.terms.parties) }
+
   // This comes first, so that a refusal doesn't tell an investor who else is in the round.
   if not @admits(caller) or not may_make(caller, change) { fail Refusal.forbidden }
 
@@ -50,12 +79,22 @@ pub fn Round.change(edit self, caller: Caller, change: Change) {
 
 // The caller names the version that they saw, since a change may be on its way to them.
 pub fn Round.agree(edit self, caller: Caller, version: Int) {
+  claim succeeds == (version == @version and @solved.terms.has_party(caller.name))
+  claim @solved == old @solved and @version == old @version
+  claim every name: Name {
+    @agreed.has(name) == ((old @agreed).has(name) or (succeeds and name == caller.name))
+  }
+
   if not @solved.terms.has_party(caller.name) { fail Refusal.forbidden }
   if version != @version { fail Refusal.wrong_version }
   @agreed.add(caller.name)
 }
 
 pub fn Round.retract(edit self, caller: Caller) {
+  claim every name: Name {
+    @agreed.has(name) == ((old @agreed).has(name) and not (succeeds and name == caller.name))
+  }
+
   if not @solved.terms.has_party(caller.name) { fail Refusal.forbidden }
   @agreed.swap_remove(caller.name)
 }
@@ -100,6 +139,22 @@ fn Round.summary(self) -> Summary {
 
 // Returns none if the caller may see nothing.
 pub fn Round.view_for(self, caller: Caller) -> View? {
+  // A founder sees every row.
+  claim if caller.role is :founder {
+    result is some(view) and view.entries.map(entry => entry.row) == @solved.rows
+  }
+
+  // An investor sees their own row, and nobody else's.
+  claim if caller.role is :investor and result is some(view) {
+    every entry in view.entries { entry.row.party.name == caller.name }
+  }
+
+  claim every row in @solved.rows {
+    if row.party.name == caller.name {
+      result is some(view) and any entry in view.entries { entry.row == row }
+    }
+  }
+
   if not @admits(caller) { return none }
   rows = @solved.rows.filter(row => caller.role is :founder or row.party.name == caller.name)
   entries = rows.map(row => Entry { row, has_agreed: @agreed.has(row.party.name) })
