@@ -11,8 +11,10 @@
 //     capitalization = held / (1 - the sum of the notes' fractions)
 import big { Integer }
 import server/store
+import ./formulas { at_round_price, converted_for, is_consistent, value_without_pool }
 import ./refusal { Refusal }
-import ./terms { max_shares, Money, Note, Party, Percent, Shares, Terms }
+import ./solver_proofs { denominator_of, lower_valuation, numerator_of }
+import ./terms { max_parties, max_shares, Money, Note, Party, Percent, Shares, Terms }
 
 const whole = 10_000  // 100%, in the units of a Percent.
 
@@ -38,6 +40,7 @@ pub fn Row.shares(self) -> Int { @party.held + @converted() + @bought }
 
 pub type CapTable {
   pub readonly terms: Terms,
+  capitalization: PositiveShares,
   pub readonly price: Price,
   pub readonly rows: List<Row>,  // One for each party, in the same order.
   pub readonly pool: Shares,
@@ -52,36 +55,76 @@ pub type CapTable {
 
 pub CapTable is store.Row
 
-pub fn solve(terms: Terms) -> CapTable {
-  claim if succeeds { result.terms == terms }
+spec fn is_priced(row: Row, value: Int, capitalization: Int) -> Bool {
+  row.bought == at_round_price(row.party.investment, value, capitalization)
+    and row.converted() == converted_for(row.party, value, capitalization)
+}
 
-  held = terms.parties.sum(party => party.held)
-  if held == 0 { fail Refusal.no_shares_held }
+spec fn is_no_worse_for_being_early(row: Row, value: Int, capitalization: Int) -> Bool {
+  note = row.party.note else return true
+  row.converted() >= at_round_price(note.amount, value, capitalization)
+}
+
+pub fn solve(terms: Terms) -> CapTable {
+  spec value = value_without_pool(terms)
+
+  claim if succeeds { result.terms == terms and value > 0 }
+
+  // Each early backer gets the better of their discount and their cap, and all new money pays the
+  // round's price.
+  claim if succeeds {
+    every row in result.rows { is_priced(row, value, result.capitalization) }
+  }
+
+  // The prices and the notes' shares fit each other.
+  claim if succeeds { is_consistent(terms.parties, value, result.capitalization) }
+
+  // A note never gets fewer shares than the same money would buy in this round.
+  claim if succeeds {
+    every row in result.rows {
+      is_no_worse_for_being_early(row, value, result.capitalization)
+    }
+  }
+
+  // The pool is at least its percentage of the total, and wouldn't be with one share fewer.
+  claim if succeeds {
+    result.pool * 10_000 >= terms.pool.units * result.total
+      and (result.pool - 1) * 10_000 < terms.pool.units * (result.total - 1)
+  }
+
+  if terms.parties.all(party => party.held == 0) { fail Refusal.no_shares_held }
 
   valuation = round_valuation(terms)
-  capitalization = solve_capitalization(held, terms.parties, valuation)
+  capitalization = solve_capitalization(terms.parties, valuation)
 
   var rows = List<Row>()
   for party in terms.parties {
-    conversion: Conversion? = if party.note is some(note) {
-      convert(note, valuation, capitalization)
-    } else {
-      none
+    invariant every row in rows {
+      is_priced(row, value, capitalization)
+        and is_no_worse_for_being_early(row, value, capitalization)
     }
 
-    bought = shares_for(party.investment, valuation, capitalization)
-    rows.push(Row { party, conversion, bought })
+    rows.push(row_for(party, valuation, capitalization))
   }
 
   owned = Shares.of(rows.sum(row => row.shares())) else fail Refusal.too_many_shares
   pool = pool_beside(owned, terms.pool)
   total = Shares.of(owned + pool) else fail Refusal.too_many_shares
-  CapTable { terms, price: shown_price(valuation, capitalization), rows, pool, total }
+  CapTable {
+    terms,
+    capitalization,
+    price: shown_price(valuation, capitalization),
+    rows,
+    pool,
+    total,
+  }
 }
 
 // What the capitalization is worth at the round's price. That's the pre-money valuation less the
 // pool, whose value is a percentage of the post-money valuation.
 fn round_valuation(terms: Terms) -> RoundValuation {
+  claim if succeeds { result == value_without_pool(terms) * whole }
+
   pre_money = i128(terms.valuation.units)
   post_money = pre_money + terms.raised().units
   left = pre_money * whole - post_money * terms.pool.units
@@ -92,6 +135,8 @@ fn round_valuation(terms: Terms) -> RoundValuation {
 // The lower of a note's two valuations, since that gives it more shares. A tie goes to the
 // discount.
 fn best_valuation(note: Note, round: RoundValuation) -> (Valuation, Basis) {
+  claim result.0 == lower_valuation(note, round / whole)
+
   discounted = round / whole * (whole - note.discount.units)
   cap = note.cap else return (discounted, :discount)
   capped = i128(cap.units) * units_per_cent
@@ -100,9 +145,16 @@ fn best_valuation(note: Note, round: RoundValuation) -> (Valuation, Basis) {
 
 // Solves the equation at the top of this file, and rounds down. The fractions are added exactly,
 // which takes big integers, because three rounded thirds would leave room where there's none.
-fn solve_capitalization(held: Int, parties: [Party], round: RoundValuation) -> PositiveShares {
+fn solve_capitalization(parties: [Party], round: RoundValuation) -> PositiveShares {
+  require parties.size <= max_parties
+
+  claim if succeeds { is_consistent(parties, round / whole, result) }
+
   var numerator = Integer.from_int(0), denominator = Integer.from_int(1)
-  for party in parties {
+  for at, party in parties {
+    invariant numerator.value() == numerator_of(parties[..at], round / whole)
+    invariant denominator.value() == denominator_of(parties[..at], round / whole)
+
     note = party.note else continue
     amount = Integer.from_i128(i128(note.amount.units) * units_per_cent)
     valuation = Integer.from_i128(best_valuation(note, round).0)
@@ -113,9 +165,29 @@ fn solve_capitalization(held: Int, parties: [Party], round: RoundValuation) -> P
   left = denominator.sub(numerator)
   if left.sign() <= 0 { fail Refusal.oversubscribed }
 
+  held = parties.sum(party => party.held)
   division = denominator.mul_int(held).div_rem_floor(left) else panic("`left` is positive")
   shares = division.quotient.to_int() else fail Refusal.too_many_shares
-  PositiveShares.of(shares) else fail Refusal.too_many_shares
+  capitalization = PositiveShares.of(shares) else fail Refusal.too_many_shares
+  proof solver_proofs.solution_is_consistent(held, parties, round / whole, capitalization)
+  capitalization
+}
+
+fn row_for(party: Party, round: RoundValuation, capitalization: PositiveShares) -> Row {
+  claim if succeeds {
+    result.party == party and is_priced(result, round / whole, capitalization)
+  }
+
+  claim if succeeds {
+    is_no_worse_for_being_early(result, round / whole, capitalization)
+  }
+
+  proof solver_proofs.round_price_in_fine_units(party.investment, round / whole, capitalization)
+  bought = shares_for(party.investment, round, capitalization)
+  note = party.note else return Row { party, conversion: none, bought }
+
+  proof solver_proofs.lower_valuation_is_better(note, round / whole, capitalization)
+  Row { party, conversion: convert(note, round, capitalization), bought }
 }
 
 fn convert(note: Note, round: RoundValuation, capitalization: PositiveShares) -> Conversion {

@@ -2,6 +2,7 @@
 //
 // Serves one shared model of a funding round. FOUNDERS and INVESTORS hold the parties' tokens, and
 // DATA names the folder that the round is saved in. README.md describes the protocol.
+must only panic explicitly
 
 import cli
 import net

@@ -122,6 +122,9 @@ pub data Entry { row: Row, has_agreed: Bool }
 pub data View { summary: Summary, entries: List<Entry> }
 
 fn Round.summary(self) -> Summary {
+  // An investor who can't see the rows can still check that the totals add up.
+  claim result.held + result.issued + result.pool == result.total
+
   Summary {
     version: @version,
     valuation: @solved.terms.valuation,

@@ -1,0 +1,52 @@
+// The round's arithmetic as a term sheet would put it, for cap_table's claims. None of this runs,
+// and it shares no code with the solver. Money is in cents, and 100% is 10,000.
+import ./terms { Money, Note, Party, Terms }
+
+// 10,000 times the pre-money valuation less the pool, which is the pool's percentage of the
+// post-money valuation. The round's price is this value divided by the capitalization.
+pub spec fn value_without_pool(terms: Terms) -> Int {
+  pre_money = terms.valuation.units
+  post_money = pre_money + terms.parties.sum(party => party.investment).units
+  10_000 * pre_money - terms.pool.units * post_money
+}
+
+// The whole shares that an amount buys at the round's price.
+pub spec fn at_round_price(amount: Money, value: Int, capitalization: Int) -> Int {
+  if value <= 0 { return 0 }
+  amount.units * 10_000 * capitalization / value
+}
+
+// The whole shares that a note buys at the round's price less its discount.
+pub spec fn at_discount(note: Note, value: Int, capitalization: Int) -> Int {
+  if value <= 0 { return 0 }
+  note.amount.units * 100_000_000 * capitalization / (value * (10_000 - note.discount.units))
+}
+
+// The whole shares that a note buys at its cap divided by the capitalization.
+pub spec fn at_cap(note: Note, capitalization: Int) -> Int {
+  cap = note.cap else return 0
+  note.amount.units * capitalization / cap.units
+}
+
+// The whole shares that a note converts into.
+pub spec fn at_better_price(note: Note, value: Int, capitalization: Int) -> Int {
+  max(at_discount(note, value, capitalization), at_cap(note, capitalization))
+}
+
+pub spec fn converted_for(party: Party, value: Int, capitalization: Int) -> Int {
+  note = party.note else return 0
+  at_better_price(note, value, capitalization)
+}
+
+pub spec fn converted_by(parties: [Party], value: Int, capitalization: Int) -> Int {
+  parties.sum(party => converted_for(party, value, capitalization))
+}
+
+pub spec fn note_count(parties: [Party]) -> Int { parties.count(party => party.note is not none) }
+
+// The capitalization that sets the prices is the one that those prices produce: the shares held
+// and converted, but for the share at most that each note loses by rounding.
+pub spec fn is_consistent(parties: [Party], value: Int, capitalization: Int) -> Bool {
+  counted = parties.sum(party => party.held) + converted_by(parties, value, capitalization)
+  counted <= capitalization <= counted + note_count(parties)
+}

@@ -1,0 +1,129 @@
+// Why the solver's arithmetic meets the formulas. None of this runs.
+import ./formulas { at_better_price, at_round_price, converted_by, note_count }
+import ./terms { Money, Note, Party }
+
+proof fn common_factor_cancels(a: Int, b: Int, factor: Int) {
+  require a >= 0, b > 0, factor > 0
+  claim (a * factor) / (b * factor) == a / b
+}
+
+proof fn smaller_divisor_gives_more(a: Int, small: Int, large: Int) {
+  require a >= 0, 0 < small <= large
+  claim a / small >= a / large
+}
+
+// ## One party
+
+// The valuation that a note converts at, in the solver's units.
+pub spec fn lower_valuation(note: Note, value: Int) -> Int {
+  discounted = value * (10_000 - note.discount.units)
+  cap = note.cap else return discounted
+  min(discounted, cap.units * 100_000_000)
+}
+
+pub proof fn round_price_in_fine_units(amount: Money, value: Int, capitalization: Int) {
+  require value > 0, capitalization >= 0
+  claim at_round_price(amount, value, capitalization)
+    == amount.units * 100_000_000 * capitalization / (value * 10_000)
+
+  common_factor_cancels(amount.units * 10_000 * capitalization, value, 10_000)
+}
+
+pub proof fn lower_valuation_is_better(note: Note, value: Int, capitalization: Int) {
+  require value > 0, capitalization >= 0
+
+  spec paid = note.amount.units * 100_000_000 * capitalization
+
+  claim lower_valuation(note, value) > 0
+  claim at_better_price(note, value, capitalization) == paid / lower_valuation(note, value)
+  claim at_better_price(note, value, capitalization)
+    >= at_round_price(note.amount, value, capitalization)
+
+  spec discounted = value * (10_000 - note.discount.units)
+  round_price_in_fine_units(note.amount, value, capitalization)
+  smaller_divisor_gives_more(paid, discounted, value * 10_000)
+  if note.cap is some(cap) {
+    spec capped = cap.units * 100_000_000
+    common_factor_cancels(note.amount.units * capitalization, cap.units, 100_000_000)
+    smaller_divisor_gives_more(paid, min(discounted, capped), max(discounted, capped))
+  }
+}
+
+// ## All the notes together
+
+// The sum of the notes' fractions of the capitalization is numerator_of / denominator_of.
+pub spec fn denominator_of(parties: [Party], value: Int) -> Int {
+  last = parties.last() else return 1
+  earlier = denominator_of(parties[..parties.size - 1], value)
+  note = last.note else return earlier
+  earlier * lower_valuation(note, value)
+}
+
+pub spec fn numerator_of(parties: [Party], value: Int) -> Int {
+  last = parties.last() else return 0
+  earlier = numerator_of(parties[..parties.size - 1], value)
+  note = last.note else return earlier
+  earlier * lower_valuation(note, value)
+    + note.amount.units * 100_000_000 * denominator_of(parties[..parties.size - 1], value)
+}
+
+// Adding a fraction to a sum, and its whole part to the sum's whole parts.
+proof fn add_rounded(low: Int, high: Int, top: Int, bottom: Int, paid: Int, valuation: Int) {
+  require bottom > 0, valuation > 0, paid >= 0, low * bottom <= top <= high * bottom
+
+  spec shares = paid / valuation
+
+  claim (low + shares) * (bottom * valuation) <= top * valuation + paid * bottom
+  claim top * valuation + paid * bottom <= (high + shares + 1) * (bottom * valuation)
+
+  prove low * bottom * valuation <= top * valuation <= high * bottom * valuation
+  prove shares * valuation * bottom <= paid * bottom <= (shares + 1) * valuation * bottom
+}
+
+proof fn each_note_loses_at_most_a_share(parties: [Party], value: Int, capitalization: Int) {
+  require value > 0, capitalization >= 0
+
+  spec converted = converted_by(parties, value, capitalization)
+  spec numerator = numerator_of(parties, value)
+  spec denominator = denominator_of(parties, value)
+
+  claim denominator > 0 and numerator >= 0
+  claim converted * denominator <= capitalization * numerator
+  claim capitalization * numerator <= (converted + note_count(parties)) * denominator
+
+  if parties.last() is some(last) {
+    spec earlier = parties[..parties.size - 1]
+    spec so_far = converted_by(earlier, value, capitalization)
+    each_note_loses_at_most_a_share(earlier, value, capitalization)
+    if last.note is some(note) {
+      lower_valuation_is_better(note, value, capitalization)
+      prove converted == so_far + at_better_price(note, value, capitalization)
+      prove note_count(parties) == note_count(earlier) + 1
+      add_rounded(
+        so_far,
+        so_far + note_count(earlier),
+        capitalization * numerator_of(earlier, value),
+        denominator_of(earlier, value),
+        note.amount.units * 100_000_000 * capitalization,
+        lower_valuation(note, value),
+      )
+    } else {
+      prove converted == so_far and note_count(parties) == note_count(earlier)
+    }
+  }
+}
+
+pub proof fn solution_is_consistent(held: Int, parties: [Party], value: Int, capitalization: Int) {
+  spec denominator = denominator_of(parties, value)
+  spec left = denominator - numerator_of(parties, value)
+
+  require value > 0, capitalization >= 0
+  require capitalization * left <= held * denominator < (capitalization + 1) * left
+
+  spec counted = held + converted_by(parties, value, capitalization)
+  claim counted <= capitalization <= counted + note_count(parties)
+
+  each_note_loses_at_most_a_share(parties, value, capitalization)
+  prove counted * denominator < (capitalization + 1) * denominator
+  prove capitalization * denominator <= (counted + note_count(parties)) * denominator
+}
