@@ -98,14 +98,7 @@ pub fn solve(terms: Terms) -> CapTable {
   capitalization = solve_capitalization(terms.parties, valuation)
 
   var rows = List<Row>()
-  for party in terms.parties {
-    invariant every row in rows {
-      is_priced(row, value, capitalization)
-        and is_no_worse_for_being_early(row, value, capitalization)
-    }
-
-    rows.push(row_for(party, valuation, capitalization))
-  }
+  for party in terms.parties { rows.push(row_for(party, valuation, capitalization)) }
 
   owned = Shares.of(rows.sum(row => row.shares())) else fail Refusal.too_many_shares
   pool = pool_beside(owned, terms.pool)

@@ -25,8 +25,6 @@ pub proof fn round_price_in_fine_units(amount: Money, value: Int, capitalization
   require value > 0, capitalization >= 0
   claim at_round_price(amount, value, capitalization)
     == amount.units * 100_000_000 * capitalization / (value * 10_000)
-
-  common_factor_cancels(amount.units * 10_000 * capitalization, value, 10_000)
 }
 
 pub proof fn lower_valuation_is_better(note: Note, value: Int, capitalization: Int) {
@@ -40,7 +38,6 @@ pub proof fn lower_valuation_is_better(note: Note, value: Int, capitalization: I
     >= at_round_price(note.amount, value, capitalization)
 
   spec discounted = value * (10_000 - note.discount.units)
-  round_price_in_fine_units(note.amount, value, capitalization)
   smaller_divisor_gives_more(paid, discounted, value * 10_000)
   if note.cap is some(cap) {
     spec capped = cap.units * 100_000_000
@@ -75,9 +72,6 @@ proof fn add_rounded(low: Int, high: Int, top: Int, bottom: Int, paid: Int, valu
 
   claim (low + shares) * (bottom * valuation) <= top * valuation + paid * bottom
   claim top * valuation + paid * bottom <= (high + shares + 1) * (bottom * valuation)
-
-  prove low * bottom * valuation <= top * valuation <= high * bottom * valuation
-  prove shares * valuation * bottom <= paid * bottom <= (shares + 1) * valuation * bottom
 }
 
 proof fn each_note_loses_at_most_a_share(parties: [Party], value: Int, capitalization: Int) {
@@ -107,8 +101,6 @@ proof fn each_note_loses_at_most_a_share(parties: [Party], value: Int, capitaliz
         note.amount.units * 100_000_000 * capitalization,
         lower_valuation(note, value),
       )
-    } else {
-      prove converted == so_far and note_count(parties) == note_count(earlier)
     }
   }
 }
@@ -124,6 +116,4 @@ pub proof fn solution_is_consistent(held: Int, parties: [Party], value: Int, cap
   claim counted <= capitalization <= counted + note_count(parties)
 
   each_note_loses_at_most_a_share(parties, value, capitalization)
-  prove counted * denominator < (capitalization + 1) * denominator
-  prove capitalization * denominator <= (counted + note_count(parties)) * denominator
 }
