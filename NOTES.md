@@ -2,9 +2,9 @@
 
 ## Open questions about the spec
 - **Totals can give a row away.** An investor is never sent another's row, but can do arithmetic on
-  the totals. With two investors, each can subtract their own money from what's raised, and one who
-  watches the price move can work out the change that moved it. The spec asks for live totals, so
-  they're sent. They carry no names, and conversions aren't totaled apart from new shares.
+  the totals. With two investors, each can subtract their own money from what's raised. A total
+  that only one party adds to is that party's figure, and anyone who moves the valuation and watches
+  the price can work out a cap. The spec asks for live totals, so they're sent, with no names.
 - **Who may change what?** Anyone in the round may propose a valuation or a staff pool, and each
   party sets only their own investment. Only founders record who is in the round, the shares that
   they already hold, and early backers' notes.
@@ -26,3 +26,20 @@
 5. No investor is sent another's row.
 6. Nobody invests or agrees in my name, and no investor changes my shares or my note.
 7. A change that was confirmed isn't lost, and one that was refused changes nothing.
+
+## Other rules
+- A server holds one round, which can't be started again. Another round needs another data folder.
+- Tokens and roles are read at startup. A name or a token can't be both a founder's and an
+  investor's, and the server won't start if one is.
+- A party has one row, which can have shares held, one note and new money. A backer with two notes
+  needs two names.
+- A founder may add a name that has no token yet. It counts among the parties, and can't agree until
+  it has one.
+- A founder with no row still sees and edits the round, but can't invest or agree.
+- Removing a party forgets their shares, note and investment, even if they're added again.
+- A command that leaves the terms as they were keeps the version and everyone's agreement. Undoing a
+  change doesn't bring agreement back.
+- Full agreement doesn't lock the round. A later change clears it like any other.
+- If a note's discount and cap give the same price, its row says `by=discount`.
+- A client that reads slowly skips to the latest model, so it may not see every version.
+- A signed-in connection may stay silent for good. Blank lines from it are ignored.

@@ -1,4 +1,107 @@
 # Shared funding round model
 
-A TCP server that recalculates who will own a company as founders and investors change a proposed
-funding round.
+A TCP server for a funding call. Founders and investors change one model of the round, and after
+each change the server solves the price, the early backers' conversions and the staff pool together.
+Founders are sent every row. Each investor is sent their own row and the totals.
+
+## Running it
+Give each party a random token of 16 bytes or more. The round is saved in the folder that DATA
+names, or in ./data.
+
+    stet build
+    export FOUNDERS=ann:ann-0123456789abcdef
+    export INVESTORS=eve:eve-0123456789abcdef,ivy:ivy-0123456789abcdef
+    tmp/main --listen 127.0.0.1:9000
+
+Traffic isn't encrypted, so parties on other machines should come through a TLS proxy or SSH.
+
+Ann connects, as with `nc 127.0.0.1 9000`, and sets the round up. Eve is an early backer, who put in
+$1M at a 20% discount or a $5M cap.
+
+    LOGIN ann-0123456789abcdef
+    START 11500000 8000000
+    ADD eve
+    NOTE eve 1000000 20 5000000
+    ADD ivy
+    POOL 10
+
+Ivy connects and offers $3.5M.
+
+    LOGIN ivy-0123456789abcdef
+    INVEST 3500000
+
+Ann is then sent this. Ivy is sent the same without Ann's and Eve's rows, and can say `AGREE 6`.
+
+    MODEL version=6 valuation=11500000.00 pool=10.00 raised=3500000.00 price=1.000000
+    ROW ann shares=8000000 percent=53.3333 held=8000000 invested=0.00 bought=0 agreed=no
+    ROW eve shares=2000000 percent=13.3333 held=0 invested=0.00 bought=0 agreed=no note=1000000.00 discount=20.00 cap=5000000.00 converted=2000000 by=cap at=0.500000
+    ROW ivy shares=3500000 percent=23.3333 held=0 invested=3500000.00 bought=3500000 agreed=no
+    TOTAL shares=15000000 held=8000000 issued=5500000 pool=1500000 agreed=0/3
+    END
+
+## The protocol
+A request is one line of words. The first is `LOGIN token`, which gets `HELLO name role`. From then
+on the server sends the model whenever the party's view of it changes, or `WAITING` if the round
+hasn't started or they're an investor who isn't in it. In the totals, `issued` is the shares for
+notes and new money together.
+
+| Command | Who | What it does |
+|-|-|-|
+| `START valuation shares` | a founder | Starts the round, with the shares that they hold |
+| `ADD name`, `REMOVE name` | a founder | Adds or removes a party's row |
+| `HOLD name shares` | a founder | Sets the shares that a party had before the round |
+| `NOTE name amount discount cap` | a founder | Sets an early backer's note. The cap may be `none` |
+| `NOTE name none` | a founder | Removes the note |
+| `VALUATION amount` | a founder, or anyone with a row | Sets the pre-money valuation |
+| `POOL percent` | a founder, or anyone with a row | Sets the staff's part of the final total |
+| `INVEST amount` | anyone with a row | Sets their own new money |
+| `AGREE version`, `RETRACT` | anyone with a row | Gives or takes back their agreement |
+
+Amounts are dollars, up to a trillion, and percentages are under 100. Both have up to two decimal
+places. A round has up to 500 parties and a trillion shares.
+
+The reply is `OK version` once the command is on disk, or `ERR word`, and then nothing has changed.
+src/refusal.stet explains the words. A failing disk gives `not_saved`, or `maybe_saved` if the
+command may have taken effect after all. The server closes the connection after `login_first`,
+`bad_token`, `try_later`, `line_too_long` and `unknown_command`.
+
+## How it's solved
+The *capitalization* is the shares already held plus those that the notes convert into.
+
+    round's price = (valuation - pool percentage × (valuation + new money)) / capitalization
+    note's price  = the lower of (round's price less the discount) and (cap / capitalization)
+
+src/cap_table.stet solves these with exact fractions, and rounds the capitalization and each
+purchase down to whole shares. The pool is rounded up. Prices and percentages are rounded only to be
+shown.
+
+## What's proved
+For any terms that the solver accepts:
+- The rows and the pool add up exactly to the total, and so do the totals that an investor sees.
+- Each note gets the whole shares that the better of its discount and its cap pays for, and never
+  fewer than the same money would buy in this round. All new money pays the round's price.
+- The capitalization behind those prices is the shares held and converted, plus at most one share
+  for each note's rounding.
+- The pool is the smallest that's at least its percentage of the total.
+
+For any round:
+- Any change to the terms clears everyone's agreement and raises the version. `AGREE` counts only
+  for its caller, and only if it names the current version. A refused change changes nothing.
+- The view that's made for an investor has their own row and no other. A founder's has every row.
+- No change puts another party down for a new amount of money. Among the rows, an investor can
+  change only their own investment.
+
+The program's own arithmetic can't overflow, apart from counts.
+
+## What's only tested
+- That terms are refused only when they have no answer or pass a limit, and that each command makes
+  the edit that it names.
+- Signing in, parsing, writing a view as text (with its prices, percentages and `by`), and sending
+  each view to the right connection.
+- Races, slow readers, and that a confirmed change survives a crash or a bad disk. That the saved
+  version never goes back is also checked on every change.
+- The figures against a spreadsheet-style model, and against exact fractions with 500 parties
+  connected. At that size a change takes a few milliseconds to solve and save.
+
+An investor can infer some of what others put in from the totals. NOTES.md has that and the other
+open questions.

@@ -109,7 +109,7 @@ pub data Summary {
   raised: Usd,
   price: Price,
   held: Int,
-  issued: Int,  // For notes and new money together, since a sole backer's total would be their row.
+  issued: Int,  // For notes and new money together.
   pool: Shares,
   total: Shares,
   parties: Int,
