@@ -46,7 +46,11 @@ pub type Change =
 
 pub fn Terms.raised(self) -> Usd { @parties.sum(party => party.investment) }
 
-pub fn Terms.has_party(self, name: Name) -> Bool { @parties.any(party => party.name == name) }
+pub fn Terms.has_party(self, name: Name) -> Bool {
+  claim result == @lists(name)
+
+  @parties.any(party => party.name == name)
+}
 
 fn Terms.position(self, name: Name) -> Int {
   @parties.find_where(party => party.name == name) else fail Refusal.no_such_party
@@ -54,6 +58,17 @@ fn Terms.position(self, name: Name) -> Int {
 
 // Returns the terms as they'd be after a change.
 pub fn Terms.changed(self, change: Change) -> Terms {
+  claim if @objection(change) is some(reason) { fails reason } else { succeeds }
+  claim if succeeds and @has_unique_names() {
+    is_edit(self, change, result) and result.has_unique_names()
+  }
+
+  // Whatever is done to one party, the others keep their rows, and no other row appears.
+  claim if succeeds {
+    result.parties.filter(party => party.name != change.subject())
+      == @parties.filter(party => party.name != change.subject())
+  }
+
   var valuation = @valuation, pool = @pool, parties = @parties
   match change {
     :add(name) => {
@@ -70,4 +85,55 @@ pub fn Terms.changed(self, change: Change) -> Terms {
   }
 
   Terms { valuation, pool, parties }
+}
+
+// ## Definitions for claims
+
+pub spec fn Terms.lists(self, name: Name) -> Bool {
+  any party in @parties { party.name == name }
+}
+
+pub spec fn Terms.has_unique_names(self) -> Bool { @parties.all_distinct(party => party.name) }
+
+// The party that a change is about, if it's about one.
+spec fn Change.subject(self) -> Name? {
+  match self {
+    :add(name)
+      | :remove(name)
+      | :set_held(name, _)
+      | :set_note(name, _)
+      | :set_investment(name, _) => name
+    :set_valuation(_) | :set_pool(_) => none
+  }
+}
+
+// Why a change doesn't apply to these terms, or none if it does.
+pub spec fn Terms.objection(self, change: Change) -> Refusal? {
+  if change is :add(name) {
+    if @lists(name) { return :already_added }
+    return if @parties.size == 500 { :too_many_parties } else { none }
+  }
+
+  if change.subject() is some(name) and not @lists(name) { :no_such_party } else { none }
+}
+
+spec fn Party.after(self, change: Change) -> Party {
+  match change {
+    :set_held(name, held) if name == @name => Party { ..self, held }
+    :set_note(name, note) if name == @name => Party { ..self, note }
+    :set_investment(name, investment) if name == @name => Party { ..self, investment }
+    else => self
+  }
+}
+
+// The change makes the edit that it names, and no other.
+pub spec fn is_edit(before: Terms, change: Change, after: Terms) -> Bool {
+  valuation = if change is :set_valuation(amount) { amount } else { before.valuation }
+  pool = if change is :set_pool(percent) { percent } else { before.pool }
+  after.valuation == valuation and after.pool == pool and match change {
+    :add(name) =>
+      after.parties == before.parties + [Party { name, held: 0, note: none, investment: 0 }]
+    :remove(name) => after.parties == before.parties.filter(party => party.name != name)
+    else => after.parties == before.parties.map(party => party.after(change))
+  }
 }
