@@ -60,6 +60,20 @@ spec fn is_priced(row: Row, value: Int, capitalization: Int) -> Bool {
     and row.converted() == converted_for(row.party, value, capitalization)
 }
 
+// A row has a conversion if it has a note, which names the cheaper basis and shows its price.
+spec fn is_explained(row: Row, value: Int, capitalization: Int) -> Bool {
+  note = row.party.note else return row.conversion is none
+  Conversion { shares, basis, price } = row.conversion else return false
+  match basis {
+    :cap => formulas.is_cap_cheaper(note, value)
+      and shares == formulas.at_cap(note, capitalization)
+      and formulas.is_capped_price(price.units, note, capitalization)
+    :discount => not formulas.is_cap_cheaper(note, value)
+      and shares == formulas.at_discount(note, value, capitalization)
+      and formulas.is_discounted_price(price.units, note, value, capitalization)
+  }
+}
+
 spec fn is_no_worse_for_being_early(row: Row, value: Int, capitalization: Int) -> Bool {
   note = row.party.note else return true
   row.converted() >= at_round_price(note.amount, value, capitalization)
@@ -74,6 +88,15 @@ pub fn solve(terms: Terms) -> CapTable {
   // round's price.
   claim if succeeds {
     every row in result.rows { is_priced(row, value, result.capitalization) }
+  }
+
+  // The price that's shown is the round's, and each note shows how it converted.
+  claim if succeeds {
+    formulas.is_round_price(result.price.units, value, result.capitalization)
+  }
+
+  claim if succeeds {
+    every row in result.rows { is_explained(row, value, result.capitalization) }
   }
 
   // The prices and the notes' shares fit each other.
@@ -129,6 +152,7 @@ fn round_valuation(terms: Terms) -> RoundValuation {
 // discount.
 fn best_valuation(note: Note, round: RoundValuation) -> (Valuation, Basis) {
   claim result.0 == lower_valuation(note, round / whole)
+  claim (result.1 is :cap) == formulas.is_cap_cheaper(note, round / whole)
 
   discounted = round / whole * (whole - note.discount.units)
   cap = note.cap else return (discounted, :discount)
@@ -175,6 +199,8 @@ fn row_for(party: Party, round: RoundValuation, capitalization: PositiveShares) 
     is_no_worse_for_being_early(result, round / whole, capitalization)
   }
 
+  claim if succeeds { is_explained(result, round / whole, capitalization) }
+
   proof solver_proofs.round_price_in_fine_units(party.investment, round / whole, capitalization)
   bought = shares_for(party.investment, round, capitalization)
   note = party.note else return Row { party, conversion: none, bought }
@@ -203,6 +229,8 @@ fn pool_beside(owned: Shares, percent: Percent) -> Shares {
 
 // Rounds to the nearest millionth of a dollar, and a half up.
 fn shown_price(valuation: Valuation, capitalization: PositiveShares) -> Price {
+  claim formulas.is_nearest(result.units, valuation, 10_000 * capitalization)
+
   millionths_per_cent = 10_000
   divisor = i128(capitalization) * (units_per_cent / millionths_per_cent)
   Price.units(Int((valuation + divisor / 2) / divisor))

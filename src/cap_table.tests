@@ -24,6 +24,12 @@ test "a purchase is rounded down, and the pool is rounded up" {
   expect solve(terms_of(100, 0.01, parties)).pool == 1
 }
 
+test "a price that's halfway between two millionths is shown as the higher" {
+  parties: List<Party> = [Party { name: "ann", held: 20_000 }]
+  expect solve(terms_of(0.01, 0, parties)).price == 0.000_001
+  expect solve(terms_of(0.01, 0, [Party { name: "ann", held: 20_001 }])).price == 0
+}
+
 test "terms with no answer are refused" {
   ivy = Party { name: "ivy", investment: 100 }
   expect solve(terms_of(100, 0, [])) fails :no_shares_held

@@ -50,3 +50,28 @@ pub spec fn is_consistent(parties: [Party], value: Int, capitalization: Int) -> 
   counted = parties.sum(party => party.held) + converted_by(parties, value, capitalization)
   counted <= capitalization <= counted + note_count(parties)
 }
+
+// ## The figures that are shown
+
+// True if `shown` is the whole number that's nearest to top / bottom, with a half rounded up.
+pub spec fn is_nearest(shown: Int, top: Int, bottom: Int) -> Bool {
+  (2 * shown - 1) * bottom <= 2 * top < (2 * shown + 1) * bottom
+}
+
+// The price of a share is shown in millionths of a dollar, and a cent is 10,000 of those.
+pub spec fn is_round_price(shown: Int, value: Int, capitalization: Int) -> Bool {
+  is_nearest(shown, value, capitalization)
+}
+
+pub spec fn is_discounted_price(shown: Int, note: Note, value: Int, capitalization: Int) -> Bool {
+  is_nearest(shown, value * (10_000 - note.discount.units), 10_000 * capitalization)
+}
+
+pub spec fn is_capped_price(shown: Int, note: Note, capitalization: Int) -> Bool {
+  note.cap is some(cap) and is_nearest(shown, 10_000 * cap.units, capitalization)
+}
+
+// True if the cap's exact price is below the discount's. Both are divided by the capitalization.
+pub spec fn is_cap_cheaper(note: Note, value: Int) -> Bool {
+  note.cap is some(cap) and cap.units * 100_000_000 < value * (10_000 - note.discount.units)
+}
