@@ -40,6 +40,8 @@
 - A command that leaves the terms as they were keeps the version and everyone's agreement. Undoing a
   change doesn't bring agreement back.
 - Full agreement doesn't lock the round. A later change clears it like any other.
+- The limit of a trillion shares also counts the fractions that notes lose by rounding, so a total
+  that's under it by fewer shares than there are notes may be refused.
 - If a note's discount and cap give the same price, its row says `by=discount`.
 - A client that reads slowly skips to the latest model, so it may not see every version.
 - A signed-in connection may stay silent for good. Blank lines from it are ignored.

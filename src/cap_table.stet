@@ -11,9 +11,12 @@
 //     capitalization = held / (1 - the sum of the notes' fractions)
 import big { Integer }
 import server/store
-import ./formulas { at_round_price, converted_for, is_consistent, value_without_pool }
+import ./formulas {
+  at_round_price, capitalization_of, converted_for, denominator_of, do_notes_take_everything,
+  is_consistent, lower_valuation, numerator_of, obstacle_to, owned_by, value_without_pool,
+}
 import ./refusal { Refusal }
-import ./solver_proofs { denominator_of, lower_valuation, numerator_of }
+import ./solver_proofs
 import ./terms { max_parties, max_shares, Money, Note, Party, Percent, Shares, Terms }
 
 const whole = 10_000  // 100%, in the units of a Percent.
@@ -82,7 +85,13 @@ spec fn is_no_worse_for_being_early(row: Row, value: Int, capitalization: Int) -
 pub fn solve(terms: Terms) -> CapTable {
   spec value = value_without_pool(terms)
 
+  // Terms are refused only if they have no answer or pass the limit on shares.
+  claim if obstacle_to(terms) is some(reason) { fails reason } else { succeeds }
+
   claim if succeeds { result.terms == terms and value > 0 }
+  claim if succeeds {
+    result.capitalization == capitalization_of(terms.parties, value)
+  }
 
   // Each early backer gets the better of their discount and their cap, and all new money pays the
   // round's price.
@@ -120,9 +129,12 @@ pub fn solve(terms: Terms) -> CapTable {
   valuation = round_valuation(terms)
   capitalization = solve_capitalization(terms.parties, valuation)
 
+  proof solver_proofs.nobody_owns_more_than_everyone(terms.parties, value, capitalization)
   var rows = List<Row>()
   for party in terms.parties { rows.push(row_for(party, valuation, capitalization)) }
 
+  prove rows.sum(row => row.shares())
+    == terms.parties.sum(party => owned_by(party, value, capitalization))
   owned = Shares.of(rows.sum(row => row.shares())) else fail Refusal.too_many_shares
   pool = pool_beside(owned, terms.pool)
   total = Shares.of(owned + pool) else fail Refusal.too_many_shares
@@ -139,7 +151,9 @@ pub fn solve(terms: Terms) -> CapTable {
 // What the capitalization is worth at the round's price. That's the pre-money valuation less the
 // pool, whose value is a percentage of the post-money valuation.
 fn round_valuation(terms: Terms) -> RoundValuation {
-  claim if succeeds { result == value_without_pool(terms) * whole }
+  spec value = value_without_pool(terms)
+
+  claim if value <= 0 { fails :oversubscribed } else { succeeds and result == value * whole }
 
   pre_money = i128(terms.valuation.units)
   post_money = pre_money + terms.raised().units
@@ -164,6 +178,16 @@ fn best_valuation(note: Note, round: RoundValuation) -> (Valuation, Basis) {
 // which takes big integers, because three rounded thirds would leave room where there's none.
 fn solve_capitalization(parties: [Party], round: RoundValuation) -> PositiveShares {
   require parties.size <= max_parties
+
+  spec exact = capitalization_of(parties, round / whole)
+
+  claim if do_notes_take_everything(parties, round / whole) {
+    fails :oversubscribed
+  } else if 1 <= exact <= max_shares {
+    succeeds and result == exact
+  } else {
+    fails :too_many_shares
+  }
 
   claim if succeeds { is_consistent(parties, round / whole, result) }
 
@@ -191,6 +215,10 @@ fn solve_capitalization(parties: [Party], round: RoundValuation) -> PositiveShar
 }
 
 fn row_for(party: Party, round: RoundValuation, capitalization: PositiveShares) -> Row {
+  claim if fails {
+    fails :too_many_shares and owned_by(party, round / whole, capitalization) > max_shares
+  }
+
   claim if succeeds {
     result.party == party and is_priced(result, round / whole, capitalization)
   }
@@ -223,6 +251,9 @@ fn shares_for(amount: Money, valuation: Valuation, capitalization: PositiveShare
 
 // The smallest pool that's at least its percentage of the total, itself included.
 fn pool_beside(owned: Shares, percent: Percent) -> Shares {
+  claim (succeeds and owned + result <= max_shares)
+    == (owned * whole <= max_shares * (whole - percent.units))
+
   pool = (owned * percent.units).ceil_div(whole - percent.units)
   Shares.of(pool) else fail Refusal.too_many_shares
 }

@@ -47,6 +47,13 @@ test "a company can have a trillion shares, and no more" {
   expect solve(terms_of(0.01, 0, [most, rich])) fails :too_many_shares
 }
 
+test "the pool counts toward the trillion, to the last share" {
+  fits = Party { name: "ann", held: 900_000_000_000 }
+  expect solve(terms_of(100, 10, [fits])).total == max_shares
+  expect solve(terms_of(100, 10, [Party { ..fits, held: fits.held + 1 }])) fails :too_many_shares
+  expect solve(terms_of(100, 99.99, [fits])) fails :too_many_shares
+}
+
 fn backer(name: Name, amount: PositiveMoney, discount: Percent, cap: PositiveMoney?) -> Party {
   Party { name, note: Note { amount, discount, cap } }
 }
@@ -89,6 +96,16 @@ test "notes that take nearly everything are solved, until there are too many sha
   one = Party { name: "ann", held: 1 }
   expect solve(terms_of(10_000_000_000, 0, [one, nearly_all])).shares() == [1, max_shares - 1]
   expect solve(terms_of(10_000_000_000, 0, [ann, nearly_all])) fails :too_many_shares
+}
+
+test "the notes' fractions of a share count toward the trillion" {
+  // Each note is worth nine tenths of a share, and gets none.
+  backers = ["a", "b", "c"].map(name => backer(name, 0.90, 0, none))
+  fits = Party { name: "ann", held: max_shares - 2 }
+  expect solve(terms_of(1_000_000_000_000, 0, [fits] + backers)).total == max_shares - 2
+  expect solve(
+    terms_of(1_000_000_000_000, 0, [Party { ..fits, held: max_shares - 1 }] + backers)
+  ) fails :too_many_shares
 }
 
 // ## A plain model

@@ -1,5 +1,6 @@
 // The round's arithmetic as a term sheet would put it, for cap_table's claims. None of this runs,
 // and it shares no code with the solver. Money is in cents, and 100% is 10,000.
+import ./refusal { Refusal }
 import ./terms { Money, Note, Party, Terms }
 
 // 10,000 times the pre-money valuation less the pool, which is the pool's percentage of the
@@ -49,6 +50,71 @@ pub spec fn note_count(parties: [Party]) -> Int { parties.count(party => party.n
 pub spec fn is_consistent(parties: [Party], value: Int, capitalization: Int) -> Bool {
   counted = parties.sum(party => party.held) + converted_by(parties, value, capitalization)
   counted <= capitalization <= counted + note_count(parties)
+}
+
+// ## Which terms have an answer
+
+// The valuation that a note converts at, in hundred-millionths of a cent.
+pub spec fn lower_valuation(note: Note, value: Int) -> Int {
+  claim if value > 0 { result > 0 }
+
+  discounted = value * (10_000 - note.discount.units)
+  cap = note.cap else return discounted
+  min(discounted, cap.units * 100_000_000)
+}
+
+// The sum of the notes' fractions of the capitalization is numerator_of / denominator_of.
+pub spec fn denominator_of(parties: [Party], value: Int) -> Int {
+  claim if value > 0 { result > 0 }
+
+  last = parties.last() else return 1
+  earlier = denominator_of(parties[..parties.size - 1], value)
+  note = last.note else return earlier
+  earlier * lower_valuation(note, value)
+}
+
+pub spec fn numerator_of(parties: [Party], value: Int) -> Int {
+  claim if value > 0 { result >= 0 }
+
+  last = parties.last() else return 0
+  earlier = numerator_of(parties[..parties.size - 1], value)
+  note = last.note else return earlier
+  earlier * lower_valuation(note, value)
+    + note.amount.units * 100_000_000 * denominator_of(parties[..parties.size - 1], value)
+}
+
+pub spec fn do_notes_take_everything(parties: [Party], value: Int) -> Bool {
+  numerator_of(parties, value) >= denominator_of(parties, value)
+}
+
+// The shares held are the part of the capitalization that the notes leave. It's rounded down.
+pub spec fn capitalization_of(parties: [Party], value: Int) -> Int {
+  if do_notes_take_everything(parties, value) { return 0 }
+  denominator = denominator_of(parties, value)
+  parties.sum(party => party.held) * denominator / (denominator - numerator_of(parties, value))
+}
+
+pub spec fn owned_by(party: Party, value: Int, capitalization: Int) -> Int {
+  party.held
+    + converted_for(party, value, capitalization)
+    + at_round_price(party.investment, value, capitalization)
+}
+
+// Why the terms can't be solved, or none if they can.
+pub spec fn obstacle_to(terms: Terms) -> Refusal? {
+  value = value_without_pool(terms)
+  if every party in terms.parties { party.held == 0 } { return :no_shares_held }
+  if value <= 0 or do_notes_take_everything(terms.parties, value) { return :oversubscribed }
+
+  // The parties' shares have to fit in the part of a trillion that the pool leaves.
+  trillion = 1_000_000_000_000
+  capitalization = capitalization_of(terms.parties, value)
+  owned = terms.parties.sum(party => owned_by(party, value, capitalization))
+  if capitalization > trillion or owned * 10_000 > trillion * (10_000 - terms.pool.units) {
+    return :too_many_shares
+  }
+
+  none
 }
 
 // ## The figures that are shown

@@ -1,5 +1,8 @@
 // Why the solver's arithmetic meets the formulas. None of this runs.
-import ./formulas { at_better_price, at_round_price, converted_by, note_count }
+import ./formulas {
+  at_better_price, at_round_price, converted_by, denominator_of, lower_valuation, note_count,
+  numerator_of, owned_by,
+}
 import ./terms { Money, Note, Party }
 
 proof fn common_factor_cancels(a: Int, b: Int, factor: Int) {
@@ -13,13 +16,6 @@ proof fn smaller_divisor_gives_more(a: Int, small: Int, large: Int) {
 }
 
 // ## One party
-
-// The valuation that a note converts at, in the solver's units.
-pub spec fn lower_valuation(note: Note, value: Int) -> Int {
-  discounted = value * (10_000 - note.discount.units)
-  cap = note.cap else return discounted
-  min(discounted, cap.units * 100_000_000)
-}
 
 pub proof fn round_price_in_fine_units(amount: Money, value: Int, capitalization: Int) {
   require value > 0, capitalization >= 0
@@ -47,22 +43,6 @@ pub proof fn lower_valuation_is_better(note: Note, value: Int, capitalization: I
 }
 
 // ## All the notes together
-
-// The sum of the notes' fractions of the capitalization is numerator_of / denominator_of.
-pub spec fn denominator_of(parties: [Party], value: Int) -> Int {
-  last = parties.last() else return 1
-  earlier = denominator_of(parties[..parties.size - 1], value)
-  note = last.note else return earlier
-  earlier * lower_valuation(note, value)
-}
-
-pub spec fn numerator_of(parties: [Party], value: Int) -> Int {
-  last = parties.last() else return 0
-  earlier = numerator_of(parties[..parties.size - 1], value)
-  note = last.note else return earlier
-  earlier * lower_valuation(note, value)
-    + note.amount.units * 100_000_000 * denominator_of(parties[..parties.size - 1], value)
-}
 
 // Adding a fraction to a sum, and its whole part to the sum's whole parts.
 proof fn add_rounded(low: Int, high: Int, top: Int, bottom: Int, paid: Int, valuation: Int) {
@@ -116,4 +96,28 @@ pub proof fn solution_is_consistent(held: Int, parties: [Party], value: Int, cap
   claim counted <= capitalization <= counted + note_count(parties)
 
   each_note_loses_at_most_a_share(parties, value, capitalization)
+}
+
+// Notes are only called oversubscribed if there's no room for anyone else: whatever the
+// capitalization, they'd convert into all of it, but for their rounding.
+pub proof fn oversubscribed_notes_take_everything(
+  parties: [Party],
+  value: Int,
+  capitalization: Int,
+) {
+  require value > 0, capitalization >= 0, formulas.do_notes_take_everything(parties, value)
+  claim converted_by(parties, value, capitalization) + note_count(parties) >= capitalization
+
+  each_note_loses_at_most_a_share(parties, value, capitalization)
+}
+
+// ## The limit on shares
+
+pub proof fn nobody_owns_more_than_everyone(parties: [Party], value: Int, capitalization: Int) {
+  require capitalization >= 0
+
+  spec owned = parties.sum(party => owned_by(party, value, capitalization))
+  claim every party in parties { owned_by(party, value, capitalization) <= owned }
+
+  prove every party in parties { owned_by(party, value, capitalization) >= 0 }
 }
