@@ -2,6 +2,7 @@
 import server/store
 import ./access { Caller }
 import ./cap_table { CapTable, Price, Row }
+import ./formulas { obstacle_to }
 import ./refusal { Refusal }
 import ./terms { Change, Name, Party, Percent, PositiveMoney, Shares, Terms, Usd }
 
@@ -10,6 +11,14 @@ pub type Round {
   solved: CapTable,           // Saved with its terms, so a later release shows the same figures.
   agreed: Set<Name> = Set(),
 }
+  // A name has one row at most.
+  // allow(slow-guard): it's tested when the round is loaded, which has at most 500 parties.
+  claim @solved.terms.has_unique_names()
+
+  // Only a party can be counted as agreeing.
+  // allow(slow-guard): as above.
+  claim every name in @agreed { @solved.terms.lists(name) }
+
   // Any change to the terms, or to a figure, clears everyone's agreement and has a new version.
   claim every method {
     if @solved != old @solved { @agreed.size == 0 and @version > old @version }
@@ -17,8 +26,31 @@ pub type Round {
 
 pub Round is store.Row
 
+// The figures are the solver's for the terms, so all that it claims is true of them.
+pub spec fn Round.is_solved(self) -> Bool {
+  cap_table.solve(@solved.terms) returns solved and solved == @solved
+}
+
+pub spec fn Round.is_first(self, name: Name, valuation: PositiveMoney, held: Shares) -> Bool {
+  founder = Party { name, held, note: none, investment: 0 }
+  @solved.terms == Terms { valuation, pool: 0, parties: [founder] }
+    and @version == 1
+    and @agreed.size == 0
+    and @is_solved()
+}
+
 // Begins a round whose only party is the founder who calls.
 pub fn start(caller: Caller, valuation: PositiveMoney, held: Shares) -> Round {
+  claim if caller.role is :investor {
+    fails :forbidden
+  } else if held == 0 {
+    fails :no_shares_held
+  } else {
+    succeeds
+  }
+
+  claim if succeeds { result.is_first(caller.name, valuation, held) }
+
   if caller.role is not :founder { fail Refusal.forbidden }
   first = Terms { valuation, parties: [Party { name: caller.name, held }] }
   Round { version: 1, solved: cap_table.solve(first) }
@@ -46,8 +78,31 @@ spec fn only_invested(name: Name, before: [Party], after: [Party]) -> Bool {
   }
 }
 
+// README.md's table of who may do what. It shares no code with `may_make` or `admits`.
+pub spec fn is_permitted(caller: Caller, has_row: Bool, change: Change) -> Bool {
+  if change is :set_investment(name, _) and name != caller.name { return false }
+  caller.role is :founder
+    or (has_row and change is :set_investment(_, _) | :set_valuation(_) | :set_pool(_))
+}
+
+// Why a change is refused, or none if it's accepted.
+pub spec fn Round.objection(self, caller: Caller, change: Change) -> Refusal? {
+  before = @solved.terms
+  if not is_permitted(caller, before.lists(caller.name), change) { return :forbidden }
+  if before.objection(change) is some(reason) { return reason }
+  if before.changed(change) returns after and after != before { obstacle_to(after) } else { none }
+}
+
 pub fn Round.change(edit self, caller: Caller, change: Change) {
   spec before = old @solved.terms.parties
+
+  claim if (old self).objection(caller, change) is some(reason) { fails reason } else { succeeds }
+  claim if succeeds { terms.is_edit(old @solved.terms, change, @solved.terms) }
+  claim if @solved.terms == old @solved.terms {
+    identical(self, old self)
+  } else {
+    @version == old @version + 1 and @is_solved()
+  }
 
   claim if fails { identical(self, old self) }
   claim if succeeds { @solved.terms == (old @solved.terms).changed(change) }
@@ -79,7 +134,15 @@ pub fn Round.change(edit self, caller: Caller, change: Change) {
 
 // The caller names the version that they saw, since a change may be on its way to them.
 pub fn Round.agree(edit self, caller: Caller, version: Int) {
-  claim succeeds == (version == @version and @solved.terms.has_party(caller.name))
+  claim if not @solved.terms.lists(caller.name) {
+    fails :forbidden
+  } else if version != @version {
+    fails :wrong_version
+  } else {
+    succeeds
+  }
+
+  claim if fails { identical(self, old self) }
   claim @solved == old @solved and @version == old @version
   claim every name: Name {
     @agreed.has(name) == ((old @agreed).has(name) or (succeeds and name == caller.name))
@@ -91,6 +154,9 @@ pub fn Round.agree(edit self, caller: Caller, version: Int) {
 }
 
 pub fn Round.retract(edit self, caller: Caller) {
+  claim if @solved.terms.lists(caller.name) { succeeds } else { fails :forbidden }
+  claim if fails { identical(self, old self) }
+  claim @solved == old @solved and @version == old @version
   claim every name: Name {
     @agreed.has(name) == ((old @agreed).has(name) and not (succeeds and name == caller.name))
   }

@@ -93,7 +93,11 @@ pub spec fn Terms.lists(self, name: Name) -> Bool {
   any party in @parties { party.name == name }
 }
 
-pub spec fn Terms.has_unique_names(self) -> Bool { @parties.all_distinct(party => party.name) }
+pub spec fn Terms.has_unique_names(self) -> Bool {
+  every i in 0..@parties.size {
+    every j in 0..i { @parties[i].name != @parties[j].name }
+  }
+}
 
 // The party that a change is about, if it's about one.
 spec fn Change.subject(self) -> Name? {
