@@ -39,7 +39,12 @@ pub data Row { party: Party, conversion: Conversion?, bought: Shares }
 
 pub fn Row.converted(self) -> Shares { @conversion?.shares else 0 }
 
-pub fn Row.shares(self) -> Int { @party.held + @converted() + @bought }
+pub fn Row.shares(self) -> Int {
+  // The claims below add up the rows with this function, so it has a claim of its own.
+  claim result == @party.held + (@conversion?.shares else 0) + @bought
+
+  @party.held + @converted() + @bought
+}
 
 pub type CapTable {
   pub readonly terms: Terms,

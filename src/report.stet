@@ -1,6 +1,8 @@
 // Writes a caller's view as the lines that they're sent.
 import ./cap_table { Row }
+import ./formulas
 import ./round { Entry, Summary, View }
+import ./terms { Shares }
 
 type Ownership = Decimal(4)  // As a percentage.
 
@@ -16,13 +18,19 @@ fn model_line(summary: Summary) -> Text {
     + " raised={summary.raised} price={summary.price}\n"
 }
 
-fn row_line(entry: Entry, total: Int) -> Text {
+fn row_line(entry: Entry, total: Shares) -> Text {
   row = entry.row
   agreed = if entry.has_agreed { "yes" } else { "no" }
-  percent = Ownership.from_ratio(100 * row.shares(), total, :half_up)
-    else panic("a row is part of a total that isn't 0")
+  percent = ownership(row, total)
   "ROW {row.party.name} shares={row.shares()} percent={percent} held={row.party.held}"
     + " invested={row.party.investment} bought={row.bought} agreed={agreed}{note_fields(row)}\n"
+}
+
+fn ownership(row: Row, total: Shares) -> Ownership {
+  claim formulas.is_nearest(result.units, 100 * 10_000 * row.shares(), total)
+
+  Ownership.from_ratio(100 * row.shares(), total, :half_up)
+    else panic("a row is part of a total that isn't 0")
 }
 
 fn note_fields(row: Row) -> Text {

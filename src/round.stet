@@ -187,10 +187,55 @@ pub data Entry { row: Row, has_agreed: Bool }
 // All that one caller is sent.
 pub data View { summary: Summary, entries: List<Entry> }
 
+// Each field is named, so that a new one has to be defined here before anyone is sent it.
+spec fn Round.is_summed_up_by(self, summary: Summary) -> Bool {
+  Summary {
+    version,
+    valuation,
+    pool_percent,
+    raised,
+    price,
+    held,
+    issued,
+    pool,
+    total,
+    parties,
+    agreed,
+  } = summary
+
+  everyone = @solved.terms.parties
+  version == @version
+    and valuation == @solved.terms.valuation
+    and pool_percent == @solved.terms.pool
+    and raised.units == everyone.sum(party => party.investment.units)
+    and price == @solved.price
+    and held == everyone.sum(party => party.held)
+    and issued
+      == @solved.rows.sum(row => row.conversion?.shares else 0)
+        + @solved.rows.sum(row => row.bought)
+    and pool == @solved.pool
+    and total == @solved.total
+    and parties == everyone.size
+    and agreed == everyone.count(party => @agreed.has(party.name))
+}
+
+// The names and the parties who have them pair off, so neither outnumbers the other.
+proof fn each_name_counts_one_party(terms: Terms, names: Set<Name>) {
+  require terms.has_unique_names(), every name in names { terms.lists(name) }
+  claim names.size == terms.parties.count(party => names.has(party.name))
+
+  spec named = terms.parties.filter(party => names.has(party.name))
+  pigeonhole(named, party => party.name, names.keys())
+  pigeonhole(names.keys(), name => name, named.map(party => party.name))
+}
+
 fn Round.summary(self) -> Summary {
+  claim @is_summed_up_by(result)
+
   // An investor who can't see the rows can still check that the totals add up.
   claim result.held + result.issued + result.pool == result.total
 
+  proof each_name_counts_one_party(@solved.terms, @agreed)
   Summary {
     version: @version,
     valuation: @solved.terms.valuation,
@@ -206,8 +251,25 @@ fn Round.summary(self) -> Summary {
   }
 }
 
+// All that a caller is shown: the summary, with every row for a founder, or an investor's own.
+pub spec fn Round.shows(self, caller: Caller, visible: View?) -> Bool {
+  View { summary, entries } =
+    visible else return caller.role is :investor and not @solved.terms.lists(caller.name)
+  has_right_rows = match caller.role {
+    :founder => entries.map(entry => entry.row) == @solved.rows
+    :investor =>
+      entries is [own] and own.row.party.name == caller.name and @solved.rows.has(own.row)
+  }
+
+  has_right_rows
+    and @is_summed_up_by(summary)
+    and every entry in entries { entry.has_agreed == @agreed.has(entry.row.party.name) }
+}
+
 // Returns none if the caller may see nothing.
 pub fn Round.view_for(self, caller: Caller) -> View? {
+  claim @shows(caller, result)
+
   // A founder sees every row.
   claim if caller.role is :founder {
     result is some(view) and view.entries.map(entry => entry.row) == @solved.rows
