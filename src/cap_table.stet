@@ -63,6 +63,8 @@ pub type CapTable {
 
 pub CapTable is store.Row
 
+// An early backer gets the better of their discount and their cap, and all new money pays the
+// round's price.
 spec fn is_priced(row: Row, value: Int, capitalization: Int) -> Bool {
   row.bought == at_round_price(row.party.investment, value, capitalization)
     and row.converted() == converted_for(row.party, value, capitalization)
@@ -82,9 +84,29 @@ spec fn is_explained(row: Row, value: Int, capitalization: Int) -> Bool {
   }
 }
 
+// A note never gets fewer shares than the same money would buy in this round.
 spec fn is_no_worse_for_being_early(row: Row, value: Int, capitalization: Int) -> Bool {
   note = row.party.note else return true
   row.converted() >= at_round_price(note.amount, value, capitalization)
+}
+
+// Every figure is right for the table's terms. It isn't a claim on the type, since that would be
+// tested on loading, and a later release with other formulas couldn't show an older round.
+pub spec fn CapTable.is_solution(self) -> Bool {
+  value = value_without_pool(@terms)
+  value > 0
+    and @capitalization == capitalization_of(@terms.parties, value)
+    // The prices and the notes' shares fit each other.
+    and is_consistent(@terms.parties, value, @capitalization)
+    and formulas.is_round_price(@price.units, value, @capitalization)
+    // The pool is at least its percentage of the total, and wouldn't be with one share fewer.
+    and @pool * 10_000 >= @terms.pool.units * @total
+    and (@pool - 1) * 10_000 < @terms.pool.units * (@total - 1)
+    and every row in @rows {
+      is_priced(row, value, @capitalization)
+        and is_explained(row, value, @capitalization)
+        and is_no_worse_for_being_early(row, value, @capitalization)
+    }
 }
 
 pub fn solve(terms: Terms) -> CapTable {
@@ -92,42 +114,7 @@ pub fn solve(terms: Terms) -> CapTable {
 
   // Terms are refused only if they have no answer or pass the limit on shares.
   claim if obstacle_to(terms) is some(reason) { fails reason } else { succeeds }
-
-  claim if succeeds { result.terms == terms and value > 0 }
-  claim if succeeds {
-    result.capitalization == capitalization_of(terms.parties, value)
-  }
-
-  // Each early backer gets the better of their discount and their cap, and all new money pays the
-  // round's price.
-  claim if succeeds {
-    every row in result.rows { is_priced(row, value, result.capitalization) }
-  }
-
-  // The price that's shown is the round's, and each note shows how it converted.
-  claim if succeeds {
-    formulas.is_round_price(result.price.units, value, result.capitalization)
-  }
-
-  claim if succeeds {
-    every row in result.rows { is_explained(row, value, result.capitalization) }
-  }
-
-  // The prices and the notes' shares fit each other.
-  claim if succeeds { is_consistent(terms.parties, value, result.capitalization) }
-
-  // A note never gets fewer shares than the same money would buy in this round.
-  claim if succeeds {
-    every row in result.rows {
-      is_no_worse_for_being_early(row, value, result.capitalization)
-    }
-  }
-
-  // The pool is at least its percentage of the total, and wouldn't be with one share fewer.
-  claim if succeeds {
-    result.pool * 10_000 >= terms.pool.units * result.total
-      and (result.pool - 1) * 10_000 < terms.pool.units * (result.total - 1)
-  }
+  claim if succeeds { result.terms == terms and result.is_solution() }
 
   if terms.parties.all(party => party.held == 0) { fail Refusal.no_shares_held }
 

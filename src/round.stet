@@ -26,10 +26,12 @@ pub type Round {
 
 pub Round is store.Row
 
-// The figures are the solver's for the terms, so all that it claims is true of them.
-pub spec fn Round.is_solved(self) -> Bool {
-  cap_table.solve(@solved.terms) returns solved and solved == @solved
-}
+// These let other modules' claims read the private fields. Code can't call them.
+pub spec fn Round.terms(self) -> Terms { @solved.terms }
+
+pub spec fn Round.has_agreed(self, name: Name) -> Bool { @agreed.has(name) }
+
+pub spec fn Round.is_solved(self) -> Bool { @solved.is_solution() }
 
 pub spec fn Round.is_first(self, name: Name, valuation: PositiveMoney, held: Shares) -> Bool {
   founder = Party { name, held, note: none, investment: 0 }
@@ -93,17 +95,22 @@ pub spec fn Round.objection(self, caller: Caller, change: Change) -> Refusal? {
   if before.changed(change) returns after and after != before { obstacle_to(after) } else { none }
 }
 
+// The change made its edit. Unless that left the terms as they were, they're solved again under the
+// next version, which nobody has agreed to.
+pub spec fn Round.is_after_change(self, before: Round, change: Change) -> Bool {
+  terms.is_edit(before.solved.terms, change, @solved.terms)
+    and if @solved.terms == before.solved.terms {
+      identical(self, before)
+    } else {
+      @is_solved() and @version == before.version + 1 and @agreed.size == 0
+    }
+}
+
 pub fn Round.change(edit self, caller: Caller, change: Change) {
   spec before = old @solved.terms.parties
 
   claim if (old self).objection(caller, change) is some(reason) { fails reason } else { succeeds }
-  claim if succeeds { terms.is_edit(old @solved.terms, change, @solved.terms) }
-  claim if @solved.terms == old @solved.terms {
-    identical(self, old self)
-  } else {
-    @version == old @version + 1 and @is_solved()
-  }
-
+  claim if succeeds { @is_after_change(old self, change) }
   claim if fails { identical(self, old self) }
   claim if succeeds { @solved.terms == (old @solved.terms).changed(change) }
   claim every name: Name {
@@ -131,6 +138,13 @@ pub fn Round.change(edit self, caller: Caller, change: Change) {
 }
 
 // ## Agreeing
+
+// One party's agreement is given or taken back, and nothing else has changed.
+pub spec fn Round.is_after_answer(self, before: Round, party: Name, agrees: Bool) -> Bool {
+  @solved == before.solved and @version == before.version and every name: Name {
+    @agreed.has(name) == if name == party { agrees } else { before.agreed.has(name) }
+  }
+}
 
 // The caller names the version that they saw, since a change may be on its way to them.
 pub fn Round.agree(edit self, caller: Caller, version: Int) {
