@@ -5,6 +5,14 @@
   the totals. With two investors, each can subtract their own money from what's raised. A total
   that only one party adds to is that party's figure, and anyone who moves the valuation and watches
   the price can work out a cap. The spec asks for live totals, so they're sent, with no names.
+- **A refusal can give a note away, and nobody else sees it.** Terms with no answer have to be
+  refused, and whether they have one depends on everyone's notes. With a valuation of $20M, Ivy is
+  sent the same model whether Eve's note is $1M at a $5M cap or $2M at a $10M cap. Her `VALUATION
+  1500000` is accepted for the first, and gets `oversubscribed` for the second. A try that's
+  accepted is a new version that everyone sees, but a refused one leaves no trace. So she can work
+  up from below, and learn roughly what the notes add up to, with just one visible change. `POOL`
+  and `INVEST` can be used in the same way, and so can `too_many_shares`. Should founders be told of
+  refused proposals, or be the only ones to set the valuation and the pool? For now neither is so.
 - **Who may change what?** Anyone in the round may propose a valuation or a staff pool, and each
   party sets only their own investment. Only founders record who is in the round, the shares that
   they already hold, and early backers' notes.
@@ -23,9 +31,14 @@
    the notes and the pool are counted.
 4. Any change to the terms clears everyone's agreement, and nobody is counted as agreeing to terms
    other than the ones that they named.
-5. No investor is sent another's row.
+5. No investor is sent another's row. Their model depends only on their own row and the totals. So
+   do their replies, except that a new valuation, pool or investment of theirs may be refused as
+   `oversubscribed` or `too_many_shares`.
 6. Nobody invests or agrees in my name, and no investor changes my shares or my note.
 7. A change that was confirmed isn't lost, and one that was refused changes nothing.
+8. A command that its sender may give is accepted, unless README.md or src/refusal.stet gives a
+   reason to refuse it. It makes the edit that it names, and no other.
+9. A name has one row at most, and only someone with a row is counted as agreeing.
 
 ## Other rules
 - A server holds one round, which can't be started again. Another round needs another data folder.
@@ -36,6 +49,8 @@
 - A founder may add a name that has no token yet. It counts among the parties, and can't agree until
   it has one.
 - A founder with no row still sees and edits the round, but can't invest or agree.
+- An investor with no row can tell whether the round has started, since `not_started` then gives way
+  to `forbidden`.
 - Removing a party forgets their shares, note and investment, even if they're added again.
 - A command that leaves the terms as they were keeps the version and everyone's agreement. Undoing a
   change doesn't bring agreement back.

@@ -11,6 +11,7 @@ import tasks
 import server/listener
 import server/saved_state
 import ./access { Accounts }
+import ./privacy  // Nothing calls it, but only a module that's imported is proved.
 import ./state { database }
 import ./talk
 

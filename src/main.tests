@@ -162,6 +162,54 @@ test "a backer is sent how their note converts, and other investors aren't" {
   })
 }
 
+// Eve's note is a fifth of the capitalization either way, at a valuation above its cap.
+const equal_notes: List<Text> = ["NOTE eve 1000000 0 5000000", "NOTE eve 2000000 0 10000000"]
+
+// Opens a round with one of those notes, and returns all that Ivy was sent about it.
+fn open_round_with(note: Str) -> Text {
+  for name in ["ann", "ivy"] { _ = log_in(name) }
+  for command in ["START 20000000 8000000", "ADD eve", "ADD ivy", note] {
+    expect ask("ann", command).starts_with("OK")
+  }
+
+  receive("ivy")
+}
+
+test "an investor is sent the same bytes for two notes that give the same totals" {
+  with_server(() => {
+    expect open_round_with(equal_notes[each(0, 1)]).ends_with("""
+      MODEL version=4 valuation=20000000.00 pool=0.00 raised=0.00 price=2.000000
+      ROW ivy shares=0 percent=0.0000 held=0 invested=0.00 bought=0 agreed=no
+      TOTAL shares=10000000 held=8000000 issued=2000000 pool=0 agreed=0/3
+      END
+
+      """)
+
+    // A command that happens to match the hidden note gets no different reply.
+    for note in equal_notes { expect send("ivy", note) == "ERR forbidden\n" }
+    expect send("ivy", "VALUATION 20000000") == "OK 4\n"
+    expect send("ivy", "INVEST 2000000") == """
+      OK 5
+      MODEL version=5 valuation=20000000.00 pool=0.00 raised=2000000.00 price=2.000000
+      ROW ivy shares=1000000 percent=9.0909 held=0 invested=2000000.00 bought=1000000 agreed=no
+      TOTAL shares=11000000 held=8000000 issued=3000000 pool=0 agreed=0/3
+      END
+
+      """
+  })
+}
+
+// This is the leak that NOTES.md puts to the owner.
+test "terms that another's note leaves with no answer are refused, unseen by anyone else" {
+  with_server(() => {
+    is_large = each(false, true)
+    _ = open_round_with(equal_notes[Int(is_large)])
+    reply = ask("ivy", "VALUATION 1500000")
+    expect reply == if is_large { "ERR oversubscribed" } else { "OK 5" }
+    expect receive("ann").is_empty() == is_large
+  })
+}
+
 test "a change that can't be solved is refused, and nobody is sent anything" {
   with_server(() => {
     open_round()

@@ -27,9 +27,15 @@ pub type Round {
 pub Round is store.Row
 
 // These let other modules' claims read the private fields. Code can't call them.
+pub spec fn Round.table(self) -> CapTable { @solved }
+
 pub spec fn Round.terms(self) -> Terms { @solved.terms }
 
 pub spec fn Round.has_agreed(self, name: Name) -> Bool { @agreed.has(name) }
+
+pub spec fn Round.agreed_count(self) -> Int {
+  @solved.terms.parties.count(party => @agreed.has(party.name))
+}
 
 pub spec fn Round.is_solved(self) -> Bool { @solved.is_solution() }
 
@@ -230,7 +236,7 @@ spec fn Round.is_summed_up_by(self, summary: Summary) -> Bool {
     and pool == @solved.pool
     and total == @solved.total
     and parties == everyone.size
-    and agreed == everyone.count(party => @agreed.has(party.name))
+    and agreed == @agreed_count()
 }
 
 // The names and the parties who have them pair off, so neither outnumbers the other.

@@ -6,7 +6,7 @@ import ./refusal { Refusal }
 import ./round { Round, View }
 import ./terms { Change, Name, PositiveMoney, Shares }
 
-pub type State { round: Round? = none }
+pub type State { pub readonly round: Round? = none }
 
 pub State is store.Tables
 
@@ -30,9 +30,11 @@ spec fn versions_tell_terms_apart(before: State, after: State) -> Bool {
     or (now.version > was.version and every name: Name { not now.has_agreed(name) })
 }
 
-spec fn State.is_solved(self) -> Bool {
+pub spec fn State.is_solved(self) -> Bool {
   if @round is some(current) { current.is_solved() } else { true }
 }
+
+pub proof fn a_new_state_is_solved() { claim State {}.is_solved() }
 
 pub const database = saved_state.Database<State>.new()
 
