@@ -12,8 +12,16 @@ import server/listener
 import server/saved_state
 import ./access { Accounts }
 import ./privacy  // Nothing calls it, but only a module that's imported is proved.
+import ./round
 import ./state { database }
 import ./talk
+
+// The claims in talk.stet cover every way to see or change the round.
+claim never uses talk.follow_round except [talk.handle_connection]
+claim never uses state.State.view_for except [talk.follow_round]
+claim never uses round.Round.view_for except [state.State.view_for]
+claim never uses saved_state.Database.change except [talk.run_line]
+claim never uses talk.run_line except [talk.follow_round]
 
 data Options is cli.Cli {
   listen: net.Address,  // where clients connect

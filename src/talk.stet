@@ -4,11 +4,12 @@ import error
 import net
 import server/listener
 import server/rules
+import server/saved_state
 import ./access { Accounts, Caller }
 import ./refusal { Refusal }
 import ./report
 import ./requests
-import ./state { database }
+import ./state { database, State }
 
 const max_line_size = 1_024
 
@@ -20,6 +21,9 @@ pub const options: listener.Options = listener.Options {
 }
 
 pub fn handle_connection(edit connection: listener.Connection, accounts: Accounts) {
+  // The round is followed only as the party whom the token signed in.
+  claim before follow_round(_, caller) { Accounts.sign_in returned :valid(caller) }
+
   connection.mark_idle()
   token = requests.parse_login(connection.read_line(max_line_size))
     else return connection.send("ERR login_first\n")
@@ -37,6 +41,20 @@ pub fn handle_connection(edit connection: listener.Connection, accounts: Account
 // Sends the caller's view whenever it differs from the last one sent, and answers their commands in
 // between. A client that falls behind skips to the latest view, so nothing queues up for it.
 fn follow_round(edit connection: listener.Connection, caller: Caller) {
+  // Views are made, and commands are run, only for this connection's caller.
+  claim before State.view_for(_, viewer) { viewer == caller }
+  claim before run_line(sender, _) { sender == caller }
+
+  // All that's sent is the text of one of those views, the last command's reply, or a fixed word.
+  claim never uses network.io except [listener.Connection.send, listener.Connection.read_line_or]
+  claim before listener.Connection.send(_, bytes) {
+    (any State.view_for(_, _) returned view { bytes == report.render(view) })
+      or (last run_line returned reply and bytes == "{reply}\n")
+      or Refusal.all.any(reason => bytes == "ERR {reason.name}\n")
+      or bytes == "ERR not_saved\n"
+      or bytes == "ERR maybe_saved\n"
+  }
+
   connection.idle_timeout = forever  // A party may only listen. TCP keepalive drops a dead one.
   var shown = database.state().view_for(caller)
   connection.send(report.render(shown))
@@ -73,6 +91,20 @@ fn follow_round(edit connection: listener.Connection, caller: Caller) {
 }
 
 fn run_line(caller: Caller, line: [u8]) -> Text {
+  // The state is given the command that was sent, in its sender's name.
+  claim before State.run(_, sender, command) {
+    sender == caller
+      and requests.parse_command(line, caller.name) returns parsed
+      and parsed == command
+  }
+
+  // OK is sent only once the store has confirmed the change.
+  claim if succeeds {
+    any saved_state.Database<State>.change<Int>(_, _, _) returned version {
+      result == "OK {version}"
+    }
+  }
+
   command = requests.parse_command(line, caller.name)
   version = database.change(rules.no_caller(), (state, _) => state.run(caller, command))
   "OK {version}"
