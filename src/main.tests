@@ -341,6 +341,36 @@ test "the server doesn't start if a token could stand for two parties, or a name
   })
 }
 
+test "after a restart, the settings decide who signs in and what they see" {
+  with_server(() => {
+    open_round()
+    send_sigterm()
+    start(["FOUNDERS=bob:bob-0123456789abcdef", "INVESTORS=ann:ann-0123456789abcdef"])
+    for name in ["ann", "eve"] { close(name) }
+
+    expect log_in("eve") == "ERR bad_token\n"
+    greeting = log_in("ann")
+    expect greeting.starts_with("HELLO ann investor\n") and row_names(greeting) == ["ann"]
+    expect ask("ann", "HOLD ann 1") == "ERR forbidden"
+  })
+}
+
+test "a second LOGIN doesn't change who a connection is for" {
+  with_server(() => {
+    open_round()
+    reply = write_bytes("eve", "LOGIN ann-0123456789abcdef\nREMOVE ivy\n", 1s)
+    expect reply.bytes() == "ERR unknown_command\n" and reply.is_closed()
+    expect receive("ann") == ""
+  })
+}
+
+test "a server needs no investors" {
+  scenarios.run(main, settings: settings[..3].map(setting => setting[..]), () => {
+    expect log_in("ann") == "HELLO ann founder\nWAITING\n"
+    expect log_in("eve") == "ERR bad_token\n"
+  })
+}
+
 test "a round survives a power failure" {
   with_server(() => {
     _ = log_in("ann")
@@ -360,6 +390,27 @@ test "parties who change the terms at once lose none of each other's changes" {
 
     expect replies.sorted() == ["OK 4", "OK 5", "OK 6"]
     expect founders_view().contains("version=6 valuation=8000000.00 pool=0.00 raised=3000000.00")
+  })
+}
+
+test "an investor who is removed as they invest and agree leaves nothing behind" {
+  with_server(() => {
+    open_round()
+    _ = send("eve's phone", "LOGIN eve-0123456789abcdef")
+    (removal, offer, agreement) = simulate(only: [], () => {
+      tasks.all(
+        () => ask("ann", "REMOVE eve"),
+        () => ask("eve", "INVEST 1000000"),
+        () => ask("eve's phone", "AGREE 3"),
+      )
+    })
+
+    expect (removal, offer) is ("OK 4", "ERR forbidden") | ("OK 5", "OK 4")
+    expect agreement is "OK 3" | "ERR forbidden"
+      or (agreement, offer) is ("ERR wrong_version", "OK 4")
+    view = founders_view()
+    expect row_names(view) == ["ann", "ivy"]
+    expect view.contains(" raised=0.00 ") and view.contains(" agreed=0/2\n")
   })
 }
 
@@ -387,6 +438,19 @@ test "a change that can't be saved is shown to nobody" {
     set_disk_fault(:ok)
     expect ask("ann", "POOL 7") == "OK 4"
     expect receive("eve").contains("version=4 valuation=8000000.00 pool=7.00")
+  })
+}
+
+test "a change isn't confirmed or shown while the disk is still syncing it" {
+  with_server(() => {
+    open_round()
+    set_disk_fault(:slow(4s))
+    expect write_bytes("ann", "POOL 5\n", 500ms).bytes() == ""
+    expect receive("eve") == ""
+    expect founders_view().contains("MODEL version=3 ")
+
+    expect write_bytes("ann", "", 20s).bytes().starts_with("OK 4\nMODEL version=4 ")
+    expect receive("eve").starts_with("MODEL version=4 ")
   })
 }
 
