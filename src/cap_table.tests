@@ -108,6 +108,17 @@ test "the notes' fractions of a share count toward the trillion" {
   ) fails :too_many_shares
 }
 
+test "the price is the one for the rounded capitalization" {
+  // The exact capitalization is 7,000,047.98, whose price would be shown as 3.821507.
+  solved = solve(terms_of(26_823_155, 0.27, [
+    Party { name: "ann", held: 7_000_013, investment: 50.05 },
+    backer("eve", 9.04, 0, 2_150_000),
+    backer("ivy", 9.04, 0.38, none),
+    backer("joe", 12.05, 0.57, none),
+  ]))
+  expect solved.capitalization == 7_000_047 and solved.price == 3.821_508
+}
+
 // ## A plain model
 // It works as a spreadsheet with circular references does: in floats and fractional shares, going
 // round the definitions until they settle.
@@ -164,9 +175,14 @@ test "the solution agrees with a spreadsheet's" (valuation: u16, pool: u8, sampl
   solved = solve(proposed)
   expected = estimate(proposed)
 
+  // The price is shown to the nearest millionth. Before that, rounding the capitalization down
+  // raises it by the part that a share is of those held, at most.
+  half_millionth = 0.000_000_500_001
+  excess = F64(solved.price) - expected.price
+  expect -half_millionth < excess < half_millionth + expected.price / F64(ann.held)
+
   // A note or a purchase loses under a share by rounding, and a small part of one because the
   // capitalization is rounded too. The pool follows the sum of those, and is then rounded up.
-  expect (F64(solved.price) - expected.price).abs() < 0.000_001
   for i, row in solved.rows { expect -0.001 < expected.shares[i] - F64(row.shares()) < 2.5 }
   expect -1.001 < expected.pool - F64(solved.pool) < 4.0
 }
