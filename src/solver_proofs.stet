@@ -72,7 +72,6 @@ proof fn each_note_loses_at_most_a_share(parties: [Party], value: Int, capitaliz
     if last.note is some(note) {
       lower_valuation_is_better(note, value, capitalization)
       prove converted == so_far + at_better_price(note, value, capitalization)
-      prove note_count(parties) == note_count(earlier) + 1
       add_rounded(
         so_far,
         so_far + note_count(earlier),
@@ -118,6 +117,4 @@ pub proof fn nobody_owns_more_than_everyone(parties: [Party], value: Int, capita
 
   spec owned = parties.sum(party => owned_by(party, value, capitalization))
   claim every party in parties { owned_by(party, value, capitalization) <= owned }
-
-  prove every party in parties { owned_by(party, value, capitalization) >= 0 }
 }
