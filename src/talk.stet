@@ -105,6 +105,11 @@ fn run_line(caller: Caller, line: [u8]) -> Text {
     }
   }
 
+  // Its number is the version that the command ended at.
+  claim if succeeds {
+    any State.run(_, _, _) returned version { result == "OK {version}" }
+  }
+
   command = requests.parse_command(line, caller.name)
   version = database.change(rules.no_caller(), (state, _) => state.run(caller, command))
   "OK {version}"
