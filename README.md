@@ -76,32 +76,58 @@ purchase down to whole shares. The pool is rounded up. Prices and percentages ar
 shown.
 
 ## What's proved
-For any terms that the solver accepts:
+**The figures** (src/cap_table.stet, against the definitions in src/formulas.stet)
 - The rows and the pool add up exactly to the total, and so do the totals that an investor sees.
 - Each note gets the whole shares that the better of its discount and its cap pays for, and never
   fewer than the same money would buy in this round. All new money pays the round's price.
-- The capitalization behind those prices is the shares held and converted, plus at most one share
-  for each note's rounding.
+- The capitalization behind those prices is the exact solution rounded down. That's the shares held
+  and converted, plus at most one share for each note's rounding.
 - The pool is the smallest that's at least its percentage of the total.
+- `price`, `at` and `percent` are the exact values, rounded to their last place. `by` names the
+  cheaper of the discount and the cap.
+- `raised`, `held` and `issued` are the sums over the rows. A row's `agreed` is that party's own, and
+  the total counts the parties who have agreed.
+- The solver refuses terms just when nobody holds a share, the pool and the notes take the whole
+  valuation, or the total or the capitalization would be over a trillion shares.
 
-For any round:
-- Any change to the terms clears everyone's agreement and raises the version. `AGREE` counts only
-  for its caller, and only if it names the current version. A refused change changes nothing.
-- The view that's made for an investor has their own row and no other. A founder's has every row.
+**Commands** (`State.run` in src/state.stet)
+- A command is accepted exactly when its sender may give it, it applies to the round, and any new
+  terms can be solved. Each refusal has the right word, and changes nothing.
+- An accepted command makes the edit that it names, and leaves the other rows and terms alone. New
+  terms are solved again, under the next version, with nobody's agreement.
+- `AGREE` and `RETRACT` affect only their sender, and `AGREE` only if it names the current version.
 - No change puts another party down for a new amount of money. Among the rows, an investor can
   change only their own investment.
+- A name has one row at most, and only someone with a row is counted as agreeing. These two are also
+  checked when a saved round is loaded.
+- No saved change drops the round, lowers the version, keeps an agreement across new terms, or
+  leaves figures that don't fit the terms. The version is also checked on every change.
+
+**Privacy** (src/privacy.stet and src/talk.stet)
+- A founder's view has every row, and an investor's has their own and no other.
+- If two rounds have the same `MODEL` and `TOTAL` figures and the same row for an investor, the text
+  of that investor's model is the same. One with no row gets only `WAITING`.
+- An investor's view decides whether their command is accepted, and with what word or version. The
+  one exception is that a new valuation, pool or investment may be refused as `oversubscribed` or
+  `too_many_shares`. One with no row can tell only whether the round has started.
+- After `HELLO`, a connection makes views and runs commands only for the party who signed in. It
+  sends only those views' text, `OK` once the store has confirmed a change, or `ERR` and a fixed word.
 
 The program's own arithmetic can't overflow, apart from counts.
 
-## What's only tested
-- That terms are refused only when they have no answer or pass a limit, and that each command makes
-  the edit that it names.
-- Signing in, parsing, writing a view as text (with its prices, percentages and `by`), and sending
-  each view to the right connection.
-- Races, slow readers, and that a confirmed change survives a crash or a bad disk. That the saved
-  version never goes back is also checked on every change.
-- The figures against a spreadsheet-style model, and against exact fractions with 500 parties
-  connected. At that size a change takes a few milliseconds to solve and save.
+### Where the proofs stop
+- The totals and those two refusals can still tell an investor about others' figures. NOTES.md has
+  examples, with the other open questions. Nothing covers how long a reply takes.
+- The proofs take Stet's store, listener and big integers on trust.
+- A saved round's figures aren't solved again when it's loaded. That they fit its terms is proved of
+  a round that this code made.
 
-An investor can infer some of what others put in from the totals. NOTES.md has that and the other
-open questions.
+## What's only tested
+- Which party a token signs in, and which command a line is read as.
+- That each figure is written in its own field of the text, that the word after `ERR` is the one for
+  that refusal, and that a party is sent the latest model just when their view changes. One test
+  compares every byte that five parties are sent with a plain version, in src/plain_round.tests.
+- Races, slow readers, that nothing is shown before it's on disk, and that a confirmed change
+  survives a crash or a bad disk.
+- The formulas themselves, against a spreadsheet-style model, and against exact fractions with 500
+  parties connected. At that size a change takes a few milliseconds to solve and save.
