@@ -85,8 +85,8 @@ shown.
 - The pool is the smallest that's at least its percentage of the total.
 - `price`, `at` and `percent` are the exact values, rounded to their last place. `by` names the
   cheaper of the discount and the cap.
-- `raised`, `held` and `issued` are the sums over the rows. A row's `agreed` is that party's own, and
-  the total counts the parties who have agreed.
+- `raised`, `held` and `issued` are the sums over the rows. A row's `agreed` is that party's own,
+  and the total counts the parties who have agreed.
 - The solver refuses terms just when nobody holds a share, the pool and the notes take the whole
   valuation, or the total or the capitalization would be over a trillion shares.
 
@@ -111,7 +111,8 @@ shown.
   one exception is that a new valuation, pool or investment may be refused as `oversubscribed` or
   `too_many_shares`. One with no row can tell only whether the round has started.
 - After `HELLO`, a connection makes views and runs commands only for the party who signed in. It
-  sends only those views' text, `OK` once the store has confirmed a change, or `ERR` and a fixed word.
+  sends only those views' text, `OK` once the store has confirmed a change, or `ERR` and a fixed
+  word.
 
 The program's own arithmetic can't overflow, apart from counts.
 

@@ -164,10 +164,11 @@ pub fn PlainRound.text_for(self, viewer: Person) -> Text {
   issued = bought.sum() + converted.sum()
   pool = ((held + issued) * terms.pool).ceil_div(10 - terms.pool)
   total = held + issued + pool
+  price = fixed(10_000 * terms.round_worth(), capitalization, 6)
 
   var text =
     "MODEL version={@version} valuation={dollars(terms.valuation)} pool={terms.pool * 10}.00"
-      + " raised={dollars(terms.raised())} price={fixed(10_000 * terms.round_worth(), capitalization, 6)}\n"
+      + " raised={dollars(terms.raised())} price={price}\n"
   for i, party in terms.parties {
     if not viewer.is_founder() and party.who != viewer { continue }
     shares = party.held + converted[i] + bought[i]
