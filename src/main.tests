@@ -211,6 +211,20 @@ test "terms that another's note leaves with no answer are refused, unseen by any
   })
 }
 
+test "an investor's refusals don't show where another's note stops taking everything" {
+  with_server(() => {
+    _ = open_round_with("NOTE eve 1234567.89 0 5000000")
+
+    // At the first valuation Eve's note is the whole company. At the second it's all but a sliver.
+    expect send("ivy", "VALUATION 1234567.89") == "ERR oversubscribed\n"
+    expect send("ivy", "VALUATION 1234567.90") == "ERR oversubscribed\n"
+
+    // A founder sees the note anyway, and is told which it is.
+    expect send("ann", "VALUATION 1234567.89") == "ERR oversubscribed\n"
+    expect send("ann", "VALUATION 1234567.90") == "ERR too_many_shares\n"
+  })
+}
+
 test "a change that can't be solved is refused, and nobody is sent anything" {
   with_server(() => {
     open_round()
