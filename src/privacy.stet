@@ -86,8 +86,9 @@ spec fn is_foreseen(reply: Reply, view: View, investor: Caller, command: Command
   }
 }
 
-// Others' rows reach a reply in one way only: new terms that have no answer, or too many shares,
-// are refused with a word that says which. NOTES.md says what that can give away.
+// Others' rows reach a reply in one way only: new terms may be refused, always with the same word.
+// So two rounds that look alike can't be told apart by a command, unless one of them accepts it and
+// everyone sees a new version. NOTES.md says what that can still give away.
 pub fn reply_depends_only_on_view_and_solvability(
   state: State,
   investor: Caller,
@@ -104,7 +105,7 @@ pub fn reply_depends_only_on_view_and_solvability(
     return proof_only(reply == :refused(if is_early { :not_started } else { :forbidden }))
   }
 
-  is_unsolvable = reply is :refused(:oversubscribed | :too_many_shares)
+  is_unsolvable = reply is :refused(:oversubscribed)
   proof_only(
     is_foreseen(reply, view, investor, command)
       or (is_unsolvable and proposes_new_terms(view, command))
