@@ -11,8 +11,8 @@
   1500000` is accepted for the first, and gets `oversubscribed` for the second. A try that's
   accepted is a new version that everyone sees, but a refused one leaves no trace. So she can work
   up from below, and learn roughly what the notes add up to, with just one visible change. `POOL`
-  and `INVEST` can be used in the same way, and so can `too_many_shares`. Should founders be told of
-  refused proposals, or be the only ones to set the valuation and the pool? For now neither is so.
+  and `INVEST` can be used in the same way. Should founders be told of refused proposals, or be the
+  only ones to set the valuation and the pool? For now neither is so.
 - **Who may change what?** Anyone in the round may propose a valuation or a staff pool, and each
   party sets only their own investment. Only founders record who is in the round, the shares that
   they already hold, and early backers' notes.
@@ -33,7 +33,7 @@
    other than the ones that they named.
 5. No investor is sent another's row. Their model depends only on their own row and the totals. So
    do their replies, except that a new valuation, pool or investment of theirs may be refused as
-   `oversubscribed` or `too_many_shares`.
+   `oversubscribed`. They get no other word for it, even if the cause is too many shares.
 6. Nobody invests or agrees in my name, and no investor changes my shares or my note.
 7. A change that was confirmed isn't lost, and one that was refused changes nothing.
 8. A command that its sender may give is accepted, unless README.md or src/refusal.stet gives a

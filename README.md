@@ -108,8 +108,8 @@ shown.
 - If two rounds have the same `MODEL` and `TOTAL` figures and the same row for an investor, the text
   of that investor's model is the same. One with no row gets only `WAITING`.
 - An investor's view decides whether their command is accepted, and with what word or version. The
-  one exception is that a new valuation, pool or investment may be refused as `oversubscribed` or
-  `too_many_shares`. One with no row can tell only whether the round has started.
+  one exception is that a new valuation, pool or investment may be refused, and then always as
+  `oversubscribed`. One with no row can tell only whether the round has started.
 - After `HELLO`, a connection makes views and runs commands only for the party who signed in. It
   sends only those views' text, `OK` once the store has confirmed a change, or `ERR` and a fixed
   word.
@@ -117,7 +117,7 @@ shown.
 The program's own arithmetic can't overflow, apart from counts.
 
 ### Where the proofs stop
-- The totals and those two refusals can still tell an investor about others' figures. NOTES.md has
+- The totals and that one refusal can still tell an investor about others' figures. NOTES.md has
   examples, with the other open questions. Nothing covers how long a reply takes.
 - The proofs take Stet's store, listener and big integers on trust.
 - A saved round's figures aren't solved again when it's loaded. That they fit its terms is proved of

@@ -94,8 +94,7 @@ pub fn reply_depends_only_on_view_and_solvability(
   investor: Caller,
   command: Command,
 ) -> ProofOnly<Bool> fails nothing {
-  // `State.rules` proves that every saved state is solved.
-  claim if state.is_solved() { result }
+  claim result
 
   if investor.role is not :investor { return proof_only(true) }
   reply = reply_to(state, investor, command)

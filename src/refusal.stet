@@ -8,7 +8,7 @@ pub type Refusal =
   | no_such_party
   | already_added
   | too_many_parties
-  | no_shares_held  // Nobody would hold a share before the round, so a share has no price.
-  | oversubscribed  // The pool and the notes would be worth all of the pre-money valuation.
-  | too_many_shares
-  | wrong_version  // The terms aren't the ones that the caller tried to agree to.
+  | no_shares_held   // Nobody would hold a share before the round, so a share has no price.
+  | oversubscribed   // The pool and the notes would be worth all of the pre-money valuation.
+  | too_many_shares  // Only a founder is told this. An investor gets `oversubscribed` instead.
+  | wrong_version    // The terms aren't the ones that the caller tried to agree to.

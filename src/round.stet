@@ -98,7 +98,11 @@ pub spec fn Round.objection(self, caller: Caller, change: Change) -> Refusal? {
   before = @solved.terms
   if not is_permitted(caller, before.lists(caller.name), change) { return :forbidden }
   if before.objection(change) is some(reason) { return reason }
-  if before.changed(change) returns after and after != before { obstacle_to(after) } else { none }
+  if before.changed(change) returns after and after != before and obstacle_to(after) is some(why) {
+    return if caller.role is :investor { :oversubscribed } else { why }
+  }
+
+  none
 }
 
 // The change made its edit. Unless that left the terms as they were, they're solved again under the
@@ -138,7 +142,11 @@ pub fn Round.change(edit self, caller: Caller, change: Change) {
 
   changed = @solved.terms.changed(change)
   if changed == @solved.terms { return }
-  @solved = cap_table.solve(changed)
+  @solved = cap_table.solve(changed) catch reason {
+    // Where one reason gives way to another depends on the notes, so an investor gets just one.
+    fail if caller.role is :founder { reason } else { Refusal.oversubscribed }
+  }
+
   @version += 1
   @agreed = Set()
 }
