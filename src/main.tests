@@ -494,6 +494,49 @@ test "a shutdown doesn't wait for a party who is only listening" {
   })
 }
 
+// ## Room for everyone
+
+type Ending = hang_up | unknown_command | long_line | half_a_line
+type Arrivals = Int where 1 <= it <= 20
+type Visit = arrive(Person, Arrivals) | leave(Person, Ending)
+
+fn end_connection(connection: Str, ending: Ending) {
+  last_words = match ending {
+    :hang_up => return close(connection)
+    :unknown_command => "HELP\n"
+    :long_line => "x".repeat(2_000)
+    :half_a_line => "POOL"
+  }
+
+  expect write_bytes_until(connection, last_words, 40s, reply => reply.is_closed()).is_closed()
+  close(connection)
+}
+
+test "a party is let in just when they have under 16 connections open" (visits: [Visit; 10]) {
+  with_server(() => {
+    var open = Person.all.map(_ => List<Text>())
+    for at, visit in visits {
+      match visit {
+        :arrive(who, count) => for i in 0..count {
+          connection = "{who.name} {at}.{i}"
+          greeting = send(connection, "LOGIN {who.name}-0123456789abcdef")
+          if open[Int(who)].size < 16 {
+            expect greeting.starts_with("HELLO {who.name} ")
+            open[Int(who)].push(connection)
+          } else {
+            expect greeting == "ERR try_later\n"
+            expect write_bytes(connection, "", 1s).is_closed()
+          }
+        }
+        :leave(who, ending) => end_connection(open[Int(who)].pop() else continue, ending)
+      }
+    }
+
+    // Those that were let in are still served.
+    for connection in open.flatten() { expect ask(connection, "RETRACT") == "ERR not_started" }
+  })
+}
+
 // ## Against a plain version
 
 type Step = send(Person, Request) | send_as_ann(Request) | reconnect(Person) | lose_power
