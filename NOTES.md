@@ -39,6 +39,7 @@
 8. A command that its sender may give is accepted, unless README.md or src/refusal.stet gives a
    reason to refuse it. It makes the edit that it names, and no other.
 9. A name has one row at most, and only someone with a row is counted as agreeing.
+10. No party can take all the connections, and so keep the others from signing in.
 
 ## Other rules
 - A server holds one round, which can't be started again. Another round needs another data folder.

@@ -43,7 +43,8 @@ Ann is then sent this. Ivy is sent the same without Ann's and Eve's rows, and ca
 A request is one line of words. The first is `LOGIN token`, which gets `HELLO name role`. From then
 on the server sends the model whenever the party's view of it changes, or `WAITING` if the round
 hasn't started or they're an investor who isn't in it. In the totals, `issued` is the shares for
-notes and new money together.
+notes and new money together. A party may be signed in on 16 connections at once, and one more gets
+`ERR try_later`, as anyone does if the server is full.
 
 | Command | Who | What it does |
 |-|-|-|
@@ -130,5 +131,6 @@ The program's own arithmetic can't overflow, apart from counts.
   compares every byte that five parties are sent with a plain version, in src/plain_round.tests.
 - Races, slow readers, that nothing is shown before it's on disk, and that a confirmed change
   survives a crash or a bad disk.
+- That a party may have 16 connections and no more, and so can't fill the server.
 - The formulas themselves, against a spreadsheet-style model, and against exact fractions with 500
   parties connected. At that size a change takes a few milliseconds to solve and save.

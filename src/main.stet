@@ -13,6 +13,7 @@ import server/saved_state
 import ./access { Accounts }
 import ./privacy  // Nothing calls it, but only a module that's imported is proved.
 import ./round
+import ./seats { Seats }
 import ./state { database }
 import ./talk
 
@@ -43,7 +44,7 @@ fn main() {
   system.private_file_modes()  // so that this machine's other users can't read what it saves
   options = cli.read<Options>("funding-round")
   accounts = Accounts.from_env()
-  with saved_state.Store = database.open() {
+  with saved_state.Store = database.open(), Seats = seats.new() {
     database.upkeep().run(() => serve(options.listen, accounts))
   }
 }

@@ -519,13 +519,13 @@ test "a party is let in just when they have under 16 connections open" (visits: 
       match visit {
         :arrive(who, count) => for i in 0..count {
           connection = "{who.name} {at}.{i}"
-          greeting = send(connection, "LOGIN {who.name}-0123456789abcdef")
+          reply = write_bytes(connection, "LOGIN {who.name}-0123456789abcdef\n", 1s)
+          greeting = reply.bytes().utf8_lossy()
           if open[Int(who)].size < 16 {
             expect greeting.starts_with("HELLO {who.name} ")
             open[Int(who)].push(connection)
           } else {
-            expect greeting == "ERR try_later\n"
-            expect write_bytes(connection, "", 1s).is_closed()
+            expect greeting == "ERR try_later\n" and reply.is_closed()
           }
         }
         :leave(who, ending) => end_connection(open[Int(who)].pop() else continue, ending)
@@ -534,6 +534,17 @@ test "a party is let in just when they have under 16 connections open" (visits: 
 
     // Those that were let in are still served.
     for connection in open.flatten() { expect ask(connection, "RETRACT") == "ERR not_started" }
+  })
+}
+
+test "sign-ins that race can't take more than a party's 16 connections" {
+  with_server(() => {
+    greetings = simulate(only: [], () => {
+      tasks.map_index(18, i => send("joe {i}", "LOGIN joe-0123456789abcdef"))
+    })
+
+    expect greetings.count(greeting => greeting.starts_with("HELLO")) == 16
+    expect greetings.count(greeting => greeting == "ERR try_later\n") == 2
   })
 }
 

@@ -9,6 +9,7 @@ import ./access { Accounts, Caller }
 import ./refusal { Refusal }
 import ./report
 import ./requests
+import ./seats { Seats }
 import ./state { database, State }
 
 const max_line_size = 1_024
@@ -30,6 +31,7 @@ pub fn handle_connection(edit connection: listener.Connection, accounts: Account
 
   match accounts.sign_in(connection.socket, token) {
     :valid(caller) => {
+      _seat = Seats.reserve(caller.name) else return connection.send("ERR try_later\n")
       connection.send("HELLO {caller.name} {caller.role.name}\n")
       follow_round(edit connection, caller)
     }
