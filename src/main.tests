@@ -468,6 +468,16 @@ test "a change isn't confirmed or shown while the disk is still syncing it" {
   })
 }
 
+test "a saved command is confirmed while the ones sent with it still wait for the disk" {
+  with_server(() => {
+    open_round()
+    set_disk_fault(:slow(3s))
+    first = write_bytes("ann", "POOL 5\nPOOL 6\nPOOL 7\n", 4s).bytes().utf8_lossy()
+    expect receive("eve").starts_with("MODEL version=4 ")
+    expect first.starts_with("OK 4\nMODEL version=4 ") and not first.contains("OK 5")
+  })
+}
+
 test "whatever fails, a change is saved with its agreements cleared, or not at all" {
   with_server(() => {
     open_round()
