@@ -47,8 +47,17 @@ fn follow_round(edit connection: listener.Connection, caller: Caller) {
   claim before State.view_for(_, viewer) { viewer == caller }
   claim before run_line(sender, _) { sender == caller }
 
+  // Nothing that was sent is still held back while a command waits for the disk.
+  claim before run_line(_, _) {
+    after listener.Connection.send(_, _) returned _ { listener.Connection.flush returned _ }
+  }
+
   // All that's sent is the text of one of those views, the last command's reply, or a fixed word.
-  claim never uses network.io except [listener.Connection.send, listener.Connection.read_line_or]
+  claim never uses network.io except [
+    listener.Connection.send,
+    listener.Connection.flush,
+    listener.Connection.read_line_or,
+  ]
   claim before listener.Connection.send(_, bytes) {
     (any State.view_for(_, _) returned view { bytes == report.render(view) })
       or (last run_line returned reply and bytes == "{reply}\n")
