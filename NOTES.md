@@ -60,4 +60,6 @@
   that's under it by fewer shares than there are notes may be refused.
 - If a note's discount and cap give the same price, its row says `by=discount`.
 - A client that reads slowly skips to the latest model, so it may not see every version.
+- Commands that are sent together are run and answered one at a time. If their sender hangs up
+  without reading the replies, the later ones may not be run.
 - A signed-in connection may stay silent for good. Blank lines from it are ignored.

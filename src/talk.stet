@@ -85,6 +85,7 @@ fn follow_round(edit connection: listener.Connection, caller: Caller) {
     line = connection.read_line_or(max_line_size, news.key, () => news.is_due()) else continue
     if line.trim().is_empty() { continue }
 
+    connection.flush()
     reply = run_line(caller, line) catch e {
       match e {
         // The client may be speaking another protocol, so its later lines mustn't run as commands.
