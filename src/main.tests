@@ -295,12 +295,12 @@ test "agreement outlasts a command that changes nothing, but not a change that's
   })
 }
 
-test "only someone with a row can agree" {
+test "only someone with a row can agree or invest" {
   with_server(() => {
     open_round()
     name = each("bob", "joe")
     _ = log_in(name)
-    for command in ["AGREE 3", "AGREE 9", "RETRACT"] {
+    for command in ["AGREE 3", "AGREE 9", "RETRACT", "INVEST 5", "INVEST 0"] {
       expect ask(name, command) == "ERR forbidden"
     }
   })
