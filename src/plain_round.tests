@@ -78,8 +78,8 @@ fn PlainRound.apply(edit self, sender: Person, request: Request) {
   if @version == 0 and request is not :start(_, _) { fail Refused { word: "not_started" } }
 
   is_allowed = match request {
-    :valuation(_) | :pool(_) | :invest(_) => sender.is_founder() or @has_row(sender)
-    :agree(_) | :retract => @has_row(sender)
+    :valuation(_) | :pool(_) => sender.is_founder() or @has_row(sender)
+    :invest(_) | :agree(_) | :retract => @has_row(sender)
     else => sender.is_founder()
   }
 

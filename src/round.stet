@@ -88,9 +88,11 @@ spec fn only_invested(name: Name, before: [Party], after: [Party]) -> Bool {
 
 // README.md's table of who may do what. It shares no code with `may_make` or `admits`.
 pub spec fn is_permitted(caller: Caller, has_row: Bool, change: Change) -> Bool {
-  if change is :set_investment(name, _) and name != caller.name { return false }
-  caller.role is :founder
-    or (has_row and change is :set_investment(_, _) | :set_valuation(_) | :set_pool(_))
+  match change {
+    :add(_) | :remove(_) | :set_held(_, _) | :set_note(_, _) => caller.role is :founder
+    :set_valuation(_) | :set_pool(_) => caller.role is :founder or has_row
+    :set_investment(name, _) => has_row and name == caller.name
+  }
 }
 
 // Why a change is refused, or none if it's accepted.
