@@ -66,11 +66,11 @@ pub fn start(caller: Caller, valuation: PositiveMoney, held: Shares) -> Round {
 
 // ## Changing the terms
 
-fn may_make(caller: Caller, change: Change) -> Bool {
+fn Round.allows(self, caller: Caller, change: Change) -> Bool {
   match change {
     :add(_) | :remove(_) | :set_held(_, _) | :set_note(_, _) => caller.role is :founder
-    :set_investment(name, _) => name == caller.name
-    :set_valuation(_) | :set_pool(_) => true
+    :set_investment(name, _) => name == caller.name and @solved.terms.has_party(name)
+    :set_valuation(_) | :set_pool(_) => @admits(caller)
   }
 }
 
@@ -86,7 +86,7 @@ spec fn only_invested(name: Name, before: [Party], after: [Party]) -> Bool {
   }
 }
 
-// README.md's table of who may do what. It shares no code with `may_make` or `admits`.
+// README.md's table of who may do what. It shares no code with `allows` or `admits`.
 pub spec fn is_permitted(caller: Caller, has_row: Bool, change: Change) -> Bool {
   match change {
     :add(_) | :remove(_) | :set_held(_, _) | :set_note(_, _) => caller.role is :founder
@@ -140,7 +140,7 @@ pub fn Round.change(edit self, caller: Caller, change: Change) {
   claim if caller.role is :investor { only_invested(caller.name, before, @solved.terms.parties) }
 
   // This comes first, so that a refusal doesn't tell an investor who else is in the round.
-  if not @admits(caller) or not may_make(caller, change) { fail Refusal.forbidden }
+  if not @allows(caller, change) { fail Refusal.forbidden }
 
   changed = @solved.terms.changed(change)
   if changed == @solved.terms { return }
