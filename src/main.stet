@@ -19,10 +19,16 @@ import ./talk
 
 // The claims in talk.stet cover every way to see or change the round.
 claim never uses talk.follow_round except [talk.handle_connection]
+claim never uses saved_state.Database.state except [talk.follow_round]
+claim never uses saved_state.Database.watch except [talk.follow_round]
 claim never uses state.State.view_for except [talk.follow_round]
 claim never uses round.Round.view_for except [state.State.view_for]
 claim never uses saved_state.Database.change except [talk.run_line]
 claim never uses talk.run_line except [talk.follow_round]
+claim never uses round.start except [state.State.run]
+claim never uses round.Round.change except [state.State.run]
+claim never uses round.Round.agree except [state.State.run]
+claim never uses round.Round.retract except [state.State.run]
 
 data Options is cli.Cli {
   listen: net.Address,  // where clients connect

@@ -47,6 +47,13 @@ fn follow_round(edit connection: listener.Connection, caller: Caller) {
   claim before State.view_for(_, viewer) { viewer == caller }
   claim before run_line(sender, _) { sender == caller }
 
+  // The line that's run is the last one that was read.
+  claim before run_line(_, text) {
+    last listener.Connection.read_line_or returned received
+      and received is some(sent)
+      and sent == text
+  }
+
   // Nothing that was sent is still held back while a command waits for the disk.
   claim before run_line(_, _) {
     after listener.Connection.send(_, _) returned _ { listener.Connection.flush returned _ }
