@@ -104,7 +104,8 @@ shown.
 - No saved change drops the round, lowers the version, keeps an agreement across new terms, or
   leaves figures that don't fit the terms. The version is also checked on every change.
 
-**Privacy** (src/privacy.stet and src/talk.stet)
+**Privacy** (src/privacy.stet, src/access.stet and src/talk.stet)
+- A token signs in only under the name that it has in the list for that role.
 - A founder's view has every row, and an investor's has their own and no other.
 - If two rounds have the same `MODEL` and `TOTAL` figures and the same row for an investor, the text
   of that investor's model is the same. One with no row gets only `WAITING`.
@@ -125,7 +126,8 @@ The program's own arithmetic can't overflow, apart from counts.
   a round that this code made.
 
 ## What's only tested
-- Which party a token signs in, and which command a line is read as.
+- Reading FOUNDERS and INVESTORS into their lists, that a good token does sign in, and which token
+  or command a line is read as.
 - That each figure is written in its own field of the text, that the word after `ERR` is the one for
   that refusal, and that a party is sent the latest model just when their view changes. One test
   compares every byte that five parties are sent with a plain version, in src/plain_round.tests.

@@ -31,6 +31,15 @@ pub fn Accounts.from_env() -> Accounts {
 }
 
 pub fn Accounts.sign_in(self, socket: net.Conn, token: Str) -> auth_throttle.Outcome<Caller> {
+  // A caller has the name that this token has in the list for their role.
+  claim if result is :valid(caller) {
+    any auth_throttle.verify_token_text(_, given, list) returned :valid(name) {
+      given == token
+        and name == caller.name
+        and identical(list, if caller.role is :founder { @founders } else { @investors })
+    }
+  }
+
   match verify(socket, token, @investors, :investor) {
     :invalid => verify(socket, token, @founders, :founder)
     :valid(caller) => :valid(caller)
