@@ -114,7 +114,9 @@ shown.
   `oversubscribed`. One with no row can tell only whether the round has started.
 - After `HELLO`, a connection makes views and runs commands only for the party who signed in. It
   sends only those views' text, `OK` once the store has confirmed a change, or `ERR` and a fixed
-  word.
+  word. None of that is held back while a later command waits for the disk.
+- A connection doesn't use the store before sign-in. Only `State.run` starts, changes or agrees to a
+  round, and it's given the line that the connection last read.
 
 The program's own arithmetic can't overflow, apart from counts.
 

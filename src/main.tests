@@ -200,7 +200,17 @@ test "an investor is sent the same bytes for two notes that give the same totals
   })
 }
 
-// This is the leak that NOTES.md puts to the owner.
+// This and the next are the leaks that NOTES.md puts to the owner.
+test "the step in the totals is one party's investment" {
+  with_server(() => {
+    open_round()
+    expect ask("ann", "INVEST 500000") == "OK 4"
+    expect receive("ivy").contains(" raised=500000.00 ")
+    expect ask("eve", "INVEST 123456.78") == "OK 5"
+    expect receive("ivy").contains(" raised=623456.78 ")
+  })
+}
+
 test "terms that another's note leaves with no answer are refused, unseen by anyone else" {
   with_server(() => {
     is_large = each(false, true)
