@@ -24,6 +24,7 @@ pub const options: listener.Options = listener.Options {
 pub fn handle_connection(edit connection: listener.Connection, accounts: Accounts) {
   // The round is followed only as the party whom the token signed in.
   claim before follow_round(_, caller) { Accounts.sign_in returned :valid(caller) }
+  claim never uses saved_state.Store except [follow_round]
 
   connection.mark_idle()
   token = requests.parse_login(connection.read_line(max_line_size))
