@@ -355,6 +355,63 @@ test "a bad argument is refused, and a line that isn't a command closes the conn
   })
 }
 
+// README.md's example round, once Ivy has agreed to it. She and Ann are left signed in.
+fn open_example_round() {
+  for name in ["ann", "ivy"] { _ = log_in(name) }
+  commands = [
+    "START 11500000 8000000",
+    "ADD eve",
+    "NOTE eve 1000000 20 5000000",
+    "ADD ivy",
+    "POOL 10",
+  ]
+  for at, command in commands { expect ask("ann", command) == "OK {at + 1}" }
+  for command in ["INVEST 3500000", "AGREE 6"] { expect ask("ivy", command) == "OK 6" }
+  _ = receive("ann")
+}
+
+test "an amount that could be misread is refused, and changes nothing" {
+  with_server(() => {
+    open_example_round()
+    before = founders_view()
+    expect before.contains("version=6 valuation=11500000.00 pool=10.00 raised=3500000.00 ")
+    expect before.contains(" agreed=1/3\n")
+
+    for amount in ["250.000", "1e3", "+5", "-0", ".5", "5."] {
+      expect send("ivy", "INVEST {amount}") == "ERR bad_arguments\n"
+    }
+
+    expect send("ivy", "POOL 1e1") == "ERR bad_arguments\n"
+    commands = [
+      "NOTE eve 250.000 20 5000000",
+      "NOTE eve 1000000 20.000 5000000",
+      "NOTE eve 1000000 20 5000000.000",
+      "VALUATION 11500000.000",
+      "POOL 10.000",
+      "START 900.000 100",
+    ]
+    for command in commands { expect send("ann", command) == "ERR bad_arguments\n" }
+    expect founders_view() == before
+
+    // Both are still signed in.
+    for name in ["ann", "ivy"] { expect send(name, "POOL 10") == "OK 6\n" }
+  })
+}
+
+test "an amount may have leading zeros, and one or two decimal places" {
+  with_server(() => {
+    open_example_round()
+    for amount in ["3500000.0", "3500000.00", "03500000"] {
+      expect send("ivy", "INVEST {amount}") == "OK 6\n"
+    }
+
+    expect founders_view().contains(" invested=3500000.00 bought=3500000 agreed=yes\n")
+    reply = send("ivy", "INVEST 250000.5")
+    expect reply.starts_with("OK 7\n") and reply.contains(" raised=250000.50 ")
+    expect reply.contains(" agreed=0/3\n")
+  })
+}
+
 test "the server doesn't start if a token could stand for two parties, or a name is bad" {
   with_server(() => {
     investors = each("ann:eve-0123456789abcdef", "eve:ann-0123456789abcdef", "Eve:0123456789abcdef")

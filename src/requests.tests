@@ -4,10 +4,6 @@ expect parse(" POOL \t 12.5 ") == :change(:set_pool(12.5))
 expect parse("INVEST 0") == :change(:set_investment("ann", 0))
 expect parse("INVEST 1000000000000") == :change(:set_investment("ann", 1_000_000_000_000))
 
-// NOTES.md asks the owner whether these spellings should be refused.
-expect parse("INVEST 250.000") == :change(:set_investment("ann", 250))
-expect parse("INVEST +1e3") == :change(:set_investment("ann", 1_000))
-
 expect parse("NOTE eve 5 99.99 none")
   == :change(:set_note("eve", Note { amount: 5, discount: 99.99, cap: none }))
 
@@ -32,6 +28,8 @@ test "an argument that's missing, extra, malformed or out of range is refused" {
     "INVEST -0.01",
     "INVEST 0.001",
     "INVEST 1,000",
+    "INVEST 250.000",
+    "INVEST +1e3",
     "VALUATION 1000000000000.01",
     "VALUATION 1e999",
     "POOL 100",
