@@ -10,6 +10,8 @@ pub fn parse_login(line: [u8]) -> Text? {
 }
 
 pub fn parse_command(line: [u8], sender: Name) -> Command {
+  claim if succeeds { has_amounts_as_written(result, line.word_list()) }
+
   text = line.utf8() else fail Refusal.unknown_command
   match text.words().list() {
     ["START", valuation, held] => :start(parse_positive_money(valuation), parse_shares(held))
@@ -45,6 +47,8 @@ fn parse_note(amount: Str, discount: Str, cap: Str) -> Note {
 }
 
 fn parse_money(word: Str) -> Money {
+  claim succeeds == (hundredths_in(word) is some(cents) and cents <= 100 * 1_000_000_000_000)
+
   Money.of(Usd.read(word) else fail Refusal.bad_arguments) else fail Refusal.bad_arguments
 }
 
@@ -53,6 +57,8 @@ fn parse_positive_money(word: Str) -> PositiveMoney {
 }
 
 fn parse_percent(word: Str) -> Percent {
+  claim succeeds == (hundredths_in(word) is some(hundredths) and hundredths < 100 * 100)
+
   Percent.of(Percentage.read(word) else fail Refusal.bad_arguments) else fail Refusal.bad_arguments
 }
 
@@ -60,4 +66,46 @@ fn parse_number(word: Str) -> Int { word.parse_digits(10) else fail Refusal.bad_
 
 fn parse_shares(word: Str) -> Shares {
   Shares.of(parse_number(word)) else fail Refusal.bad_arguments
+}
+
+// ## Definitions for claims
+
+spec fn is_digits(word: [u8]) -> Bool {
+  word.size > 0 and every c in word { '0' <= c <= '9' }
+}
+
+// What an amount or a percentage comes to, or none if it isn't spelled as README.md says.
+spec fn hundredths_in(word: [u8]) -> Int? {
+  if is_digits(word) { return 100 * value_of_digits(word, 10) }
+  if with_places(word, 1) is some((whole, tenths)) { return 100 * whole + 10 * tenths }
+  if with_places(word, 2) is some((whole, hundredths)) { return 100 * whole + hundredths }
+  none
+}
+
+// The numbers on each side of the point, if the word is digits, a point and so many more digits.
+spec fn with_places(word: [u8], places: Size) -> (Int, Int)? {
+  point = word.size - places - 1
+  if point < 0 or word[point] != '.' { return none }
+  (before, after) = (word[..point], word[point + 1..])
+  if not (is_digits(before) and is_digits(after)) { return none }
+  (value_of_digits(before, 10), value_of_digits(after, 10))
+}
+
+spec fn says(words: [List<u8>], at: Size, hundredths: Int) -> Bool {
+  at < words.size and hundredths_in(words[at]) == hundredths
+}
+
+// Each amount and percentage in the command is just what the word in its place says. There's no
+// `else`, so a new kind of command needs an arm of its own.
+spec fn has_amounts_as_written(command: Command, words: [List<u8>]) -> Bool {
+  match command {
+    :start(amount, _) | :change(:set_valuation(amount)) => says(words, 1, amount.units)
+    :change(:set_investment(_, amount)) => says(words, 1, amount.units)
+    :change(:set_pool(percent)) => says(words, 1, percent.units)
+    :change(:set_note(_, some(note))) => says(words, 2, note.amount.units)
+      and says(words, 3, note.discount.units)
+      and if note.cap is some(cap) { says(words, 4, cap.units) } else { words.get(4) == "none" }
+    :change(:set_note(_, none) | :add(_) | :remove(_) | :set_held(_, _)) => true
+    :agree(_) | :retract => true
+  }
 }
