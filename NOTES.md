@@ -30,9 +30,6 @@
 - **Who gets a fraction of a share?** Nobody. A party's shares are rounded down, and the pool is
   rounded up. The money for the fraction still counts as raised, so $79,999 at $80,000 a share is
   raised in full and buys nothing. Should it be cut to what the whole shares cost?
-- **How strictly is an amount read?** Any usual spelling of a number is accepted if its value has at
-  most two decimal places, such as `+5`, `.5`, `1e3` or `5.000000`. So `250.000` is $250, though
-  some people write a quarter of a million that way. Should a third place be refused even if it's 0?
 
 ## Rules that must always hold
 1. The whole shares in the rows and the staff pool add up exactly to the company's total.

@@ -58,8 +58,10 @@ notes and new money together. A party may be signed in on 16 connections at once
 | `INVEST amount` | anyone with a row | Sets their own new money |
 | `AGREE version`, `RETRACT` | anyone with a row | Gives or takes back their agreement |
 
-Amounts are dollars, up to a trillion, and percentages are under 100. Both have up to two decimal
-places. A round has up to 500 parties and a trillion shares.
+Amounts are dollars, up to a trillion, and percentages are under 100. Both are written as one or
+more of the digits 0 to 9, and then optionally a point and one or two more digits. Leading zeros are
+fine. Any other spelling gets `ERR bad_arguments`, such as `250.000`, `+5`, `1e3`, `.5` or `5.`. A
+round has up to 500 parties and a trillion shares.
 
 The reply is `OK version` once the command is on disk, or `ERR word`, and then nothing has changed.
 src/refusal.stet explains the words. A failing disk gives `not_saved`, or `maybe_saved` if the
@@ -90,6 +92,10 @@ shown.
   and the total counts the parties who have agreed.
 - The solver refuses terms just when nobody holds a share, the pool and the notes take the whole
   valuation, or the total or the capitalization would be over a trillion shares.
+
+**Amounts and percentages** (src/requests.stet)
+- A line is read as a command only if each amount and percentage in it is spelled as above, and the
+  command then holds exactly the values that were written, each in its own place.
 
 **Commands** (`State.run` in src/state.stet)
 - A command is accepted exactly when its sender may give it, it applies to the round, and any new
@@ -129,7 +135,7 @@ The program's own arithmetic can't overflow, apart from counts.
 
 ## What's only tested
 - Reading FOUNDERS and INVESTORS into their lists, that a good token does sign in, and which token
-  or command a line is read as.
+  or command a line is read as, apart from its amounts and percentages.
 - That each figure is written in its own field of the text, that the word after `ERR` is the one for
   that refusal, and that a party is sent the latest model just when their view changes. One test
   compares every byte that five parties are sent with a plain version, in src/plain_round.tests.

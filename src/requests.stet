@@ -49,7 +49,7 @@ fn parse_note(amount: Str, discount: Str, cap: Str) -> Note {
 fn parse_money(word: Str) -> Money {
   claim succeeds == (hundredths_in(word) is some(cents) and cents <= 100 * 1_000_000_000_000)
 
-  Money.of(Usd.read(word) else fail Refusal.bad_arguments) else fail Refusal.bad_arguments
+  Money.of(Usd.units(parse_hundredths(word))) else fail Refusal.bad_arguments
 }
 
 fn parse_positive_money(word: Str) -> PositiveMoney {
@@ -59,7 +59,20 @@ fn parse_positive_money(word: Str) -> PositiveMoney {
 fn parse_percent(word: Str) -> Percent {
   claim succeeds == (hundredths_in(word) is some(hundredths) and hundredths < 100 * 100)
 
-  Percent.of(Percentage.read(word) else fail Refusal.bad_arguments) else fail Refusal.bad_arguments
+  Percent.of(Percentage.units(parse_hundredths(word))) else fail Refusal.bad_arguments
+}
+
+// This is stricter than `Decimal.read`, since 250.000 is a quarter of a million in much of Europe.
+fn parse_hundredths(word: Str) -> Int {
+  (whole, places) = word.cut('.')
+  fraction = match places {
+    none => 0
+    some(digits) if digits.size == 1 => 10 * parse_number(digits)
+    some(digits) if digits.size == 2 => parse_number(digits)
+    some(_) => fail Refusal.bad_arguments
+  }
+
+  parse_number(whole).checked_mul(100)?.checked_add(fraction) else fail Refusal.bad_arguments
 }
 
 fn parse_number(word: Str) -> Int { word.parse_digits(10) else fail Refusal.bad_arguments }

@@ -3,6 +3,7 @@ fn parse(line: Str) -> Command { parse_command(line, "ann") }
 expect parse(" POOL \t 12.5 ") == :change(:set_pool(12.5))
 expect parse("INVEST 0") == :change(:set_investment("ann", 0))
 expect parse("INVEST 1000000000000") == :change(:set_investment("ann", 1_000_000_000_000))
+expect parse("INVEST {"0".repeat(1_000)}7.05") == :change(:set_investment("ann", 7.05))
 
 expect parse("NOTE eve 5 99.99 none")
   == :change(:set_note("eve", Note { amount: 5, discount: 99.99, cap: none }))
@@ -30,6 +31,11 @@ test "an argument that's missing, extra, malformed or out of range is refused" {
     "INVEST 1,000",
     "INVEST 250.000",
     "INVEST +1e3",
+    "INVEST 1.+5",
+    "INVEST 1.2.3",
+    "INVEST ５",
+    "INVEST 92233720368547758.08",
+    "INVEST 9223372036854775807",
     "VALUATION 1000000000000.01",
     "VALUATION 1e999",
     "POOL 100",
