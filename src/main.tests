@@ -422,6 +422,61 @@ test "the server doesn't start if a token could stand for two parties, or a name
   })
 }
 
+// Like `with_server`, but the server hasn't been started yet.
+fn with_new_machine(scenario: fn()) {
+  scenarios.run(main, autostart: false, settings: settings.map(setting => setting[..]), scenario)
+}
+
+// The whole message is compared, so it can't hold any of the list.
+fn expect_unfit(setting: Str, list: Str) {
+  since = checkpoint()
+  start(["{setting}={list}"])
+  expect since.exit_codes() == [2] and since.output() == ""
+  expect since.log_lines()
+    == ["error: {setting}: each token has to be 16 to 1,000 bytes long, with no white space in it"]
+}
+
+test "the server doesn't start with a token that's short enough to guess" {
+  with_new_machine(() => {
+    (setting, list) = each(
+      ("FOUNDERS", "ann:4821"),
+      ("FOUNDERS", "ann:0123456789abcde"),
+      ("INVESTORS", "eve:eve-0123456789abcdef,ivy:4821"),
+      ("INVESTORS", `{"4821":"ivy"}`),
+    )
+    expect_unfit(setting, list)
+  })
+}
+
+test "the server doesn't start with a token that's too long or has white space" {
+  with_new_machine(() => {
+    phrase = "correct horse battery staple"
+    token = each(Text(phrase), phrase.replace(" ", "\t"), "a".repeat(1_001), "a".repeat(1_019))
+    expect_unfit("FOUNDERS", "ann:{token}")
+  })
+}
+
+test "a token of 16 or 1,000 bytes signs in, and so does one that's listed in JSON" {
+  with_new_machine(() => {
+    token = each(Text("0123456789abcdef"), "a".repeat(1_000))
+    start(["FOUNDERS=ann:{token}", `INVESTORS={"ivy-0123456789abcdef":"ivy"}`])
+    expect send("ann", "LOGIN {token}") == "HELLO ann founder\nWAITING\n"
+    expect log_in("ivy") == "HELLO ivy investor\nWAITING\n"
+  })
+}
+
+test "a party who is given a new token finds the round as they left it" {
+  with_server(() => {
+    open_example_round()
+    before = send("before", "LOGIN ann-0123456789abcdef")
+    send_sigterm()
+    expect_unfit("FOUNDERS", "ann:4821")
+
+    start(["FOUNDERS=ann:fedcba9876543210"])
+    expect before.contains("version=6") and send("after", "LOGIN fedcba9876543210") == before
+  })
+}
+
 test "after a restart, the settings decide who signs in and what they see" {
   with_server(() => {
     open_round()
