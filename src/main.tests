@@ -1,5 +1,6 @@
 // These tests run the real main on a simulated network, disk and clock. Each connection is named
 // after whoever uses it. Ann and Bob are founders, and the others are investors.
+import json
 import tasks
 import server/scenarios {
   checkpoint, close, power_loss, send_sigterm, set_disk_fault, start, write_bytes,
@@ -463,6 +464,58 @@ test "a token of 16 or 1,000 bytes signs in, and so does one that's listed in JS
     expect send("ann", "LOGIN {token}") == "HELLO ann founder\nWAITING\n"
     expect log_in("ivy") == "HELLO ivy investor\nWAITING\n"
   })
+}
+
+type ListForm = pairs | json | escaped_json
+
+// Each party is a name and a token.
+fn write_list(parties: [(Text, Text)], form: ListForm) -> Text {
+  if form is :pairs {
+    return parties.map(((name, token)) => "{name}:{token}").join(",")
+  }
+
+  members = parties.map(((name, token)) => {
+    escapes = token.char_list().map(c => "\\u{Int(c).hex(4)}").join("")
+    key = if form is :json { json.quote(token) } else { "\"{escapes}\"" }
+    "{key}: {json.quote(name)}"
+  })
+
+  " \{ {members.join(", ")} }\n"
+}
+
+// Lists the token for Kim, before or after a fit one, in each setting and each form.
+fn expect_starts_just_if(is_fit: Bool, token: Str) {
+  with_new_machine(() => {
+    (setting, role) = each(("FOUNDERS", "founder"), ("INVESTORS", "investor"))
+    form = each(ListForm.all)
+
+    // Only JSON can hold these.
+    if form is :pairs and (token.has(',') or token.has('"')) { return }
+
+    var parties: List<(Text, Text)> = [("lee", "lee-0123456789abcdef")]
+    parties.insert(each(0, 1), ("kim", token))
+    list = write_list(parties, form)
+    if not is_fit { return expect_unfit(setting, list) }
+
+    start(["{setting}={list}"])
+    for (name, given) in parties {
+      expect send(name, "LOGIN {given}\r") == "HELLO {name} {role}\nWAITING\n"
+    }
+  })
+}
+
+test "the server starts just if every token has 16 to 1,000 bytes, and then each signs in" {
+  size = each(0, 1, 15, 16, 1_000, 1_001, 20_000)
+  token = each("a".repeat(size), "é".repeat(size / 2) + ":".repeat(size % 2))
+  expect_starts_just_if(16 <= size <= 1_000, token)
+}
+
+test "the server starts just if no token has white space, and then each signs in" {
+  spaces = [" ", "\t", "\n", "\r", "\u{b}", "\u{c}", "\u{a0}", "\u{2028}"]
+  mark = each(each(spaces), each(":", ",", "\"", "\\", "\{", "}", "/"))
+  rest = "0123456789abcdef"
+  token = each("{mark}{rest}", "{rest}{mark}{rest}", "{rest}{mark}")
+  expect_starts_just_if(not spaces.has(mark), token)
 }
 
 test "a party who is given a new token finds the round as they left it" {
