@@ -47,14 +47,18 @@
    reason to refuse it. It makes the edit that it names, and no other.
 9. A name has one row at most, and only someone with a row is counted as agreeing.
 10. No party can take all the connections, and so keep the others from signing in.
+11. An amount or a percentage is accepted only if it's spelled as README.md says, and is then
+    recorded exactly as written.
+12. If the server starts, every token that it was given can sign in, and none is under 16 bytes.
 
 ## Other rules
 - A server holds one round, which can't be started again. Another round needs another data folder.
 - Tokens and roles are read at startup. A name or a token can't be both a founder's and an
   investor's, and the server won't start if one is.
-- A token has to be one word, and fit in a line of 1,024 bytes. The server starts with one that
-  doesn't, but it can't sign in. A token under 16 bytes works, with a warning in the log, and
-  nothing slows down guesses that come through a proxy.
+- White space in a token means any of Unicode's, such as a no-break space. The server also won't
+  start with a token that has an ASCII control character, isn't UTF-8 or is listed twice.
+- Nothing slows down guesses that come through a proxy, or checks that a token is random.
+- A round is saved under names and not tokens, so a party who is given a new token keeps their row.
 - A party has one row, which can have shares held, one note and new money. A backer with two notes
   needs two names.
 - A founder may add a name that has no token yet. It counts among the parties, and can't agree until

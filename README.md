@@ -5,13 +5,17 @@ each change the server solves the price, the early backers' conversions and the 
 Founders are sent every row. Each investor is sent their own row and the totals.
 
 ## Running it
-Give each party a random token of 16 bytes or more. The round is saved in the folder that DATA
-names, or in ./data.
+Give each party a random token of 16 to 1,000 bytes, with no white space in it. The round is saved
+in the folder that DATA names, or in ./data.
 
     stet build
     export FOUNDERS=ann:ann-0123456789abcdef
     export INVESTORS=eve:eve-0123456789abcdef,ivy:ivy-0123456789abcdef
     tmp/main --listen 127.0.0.1:9000
+
+A list may also be JSON, as in `{"ivy-0123456789abcdef":"ivy"}`, which a token with a comma or a
+double quote needs. If any token breaks the rule, the server exits with 2 before it listens or
+touches the folder. Its message names the setting, and shows none of its value.
 
 Traffic isn't encrypted, so parties on other machines should come through a TLS proxy or SSH.
 
@@ -134,8 +138,9 @@ The program's own arithmetic can't overflow, apart from counts.
   a round that this code made.
 
 ## What's only tested
-- Reading FOUNDERS and INVESTORS into their lists, that a good token does sign in, and which token
-  or command a line is read as, apart from its amounts and percentages.
+- Reading FOUNDERS and INVESTORS into their lists, that the server doesn't start with an unfit
+  token, and that every token it starts with does sign in.
+- Which token or command a line is read as, apart from its amounts and percentages.
 - That each figure is written in its own field of the text, that the word after `ERR` is the one for
   that refusal, and that a party is sent the latest model just when their view changes. One test
   compares every byte that five parties are sent with a plain version, in src/plain_round.tests.

@@ -8,6 +8,7 @@ import cli
 import net
 import system
 import tasks
+import server/config
 import server/listener
 import server/saved_state
 import ./access { Accounts }
@@ -29,6 +30,9 @@ claim never uses round.start except [state.State.run]
 claim never uses round.Round.change except [state.State.run]
 claim never uses round.Round.agree except [state.State.run]
 claim never uses round.Round.retract except [state.State.run]
+
+// Every list of tokens is checked as it's read.
+claim never uses config.tokens_from_env except [access.read_tokens]
 
 data Options is cli.Cli {
   listen: net.Address,  // where clients connect

@@ -518,6 +518,24 @@ test "the server starts just if no token has white space, and then each signs in
   expect_starts_just_if(not spaces.has(mark), token)
 }
 
+test "the server doesn't start with a list whose tokens can't be read" {
+  with_new_machine(() => {
+    list = each(
+      "0123456789abcdef",
+      "kim:0123456789abcdef,",
+      `{"0123456789abcdef":"kim"`,
+      `{"0123456789abcdef\ud800":"kim-0123456789abcdef"}`,  // No client can send half a character.
+      "\{\"01234567\t89abcdef\":\"kim\"}",
+    )
+
+    since = checkpoint()
+    start(["FOUNDERS={list}"])
+    expect since.exit_codes() == [2] and not since.was_logged("01234567")
+    expect since.was_logged("FOUNDERS: it has to be name:token pairs")
+    expect since.was_logged("16 to 1,000 bytes long, with no white space")
+  })
+}
+
 test "a party who is given a new token finds the round as they left it" {
   with_server(() => {
     open_example_round()
