@@ -4,6 +4,13 @@ A TCP server for a funding call. Founders and investors change one model of the 
 each change the server solves the price, the early backers' conversions and the staff pool together.
 Founders are sent every row. Each investor is sent their own row and the totals.
 
+**Founders: an investor can work out other people's figures by arithmetic.** The totals are exact
+and live, so when someone invests, every investor in the round sees `raised` go up by just that
+amount. The same goes for the shares that someone holds, and the totals can reveal an early backer's
+amount and cap. An investor can also propose terms that have no answer, and learn from which ones
+are refused what the notes add up to. Only the sender sees a refusal, so you won't know that they
+tried. No names come with these figures, but in a small round it's easy to tell whose they are.
+
 ## Running it
 Give each party a random token of 16 to 1,000 bytes, with no white space in it. The round is saved
 in the folder that DATA names, or in ./data.
@@ -132,7 +139,7 @@ The program's own arithmetic can't overflow, apart from counts.
 
 ### Where the proofs stop
 - The totals and that one refusal can still tell an investor about others' figures. NOTES.md has
-  examples, with the other open questions. Nothing covers how long a reply takes.
+  examples, among its known limits. Nothing covers how long a reply takes.
 - The proofs take Stet's store, listener and big integers on trust.
 - A saved round's figures aren't solved again when it's loaded. That they fit its terms is proved of
   a round that this code made.

@@ -201,7 +201,7 @@ test "an investor is sent the same bytes for two notes that give the same totals
   })
 }
 
-// This and the next are the leaks that NOTES.md puts to the owner.
+// This and the next are the leaks that NOTES.md lists as known limits.
 test "the step in the totals is one party's investment" {
   with_server(() => {
     open_round()
