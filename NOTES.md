@@ -1,7 +1,11 @@
 # Notes
 
 ## Open questions about the spec
-None.
+- Is it acceptable that an investor who is cut can work out others' rights and reserves? None is
+  sent to them, but their own allocation, the size and `offered` give the sum that steps 1 and 2
+  handed out. So when a founder reserves $2.5M for Ivy, Joe can tell from his own cut that $2.5M was
+  set aside for someone. The rule for sharing out leaves no way to hide that, so README.md warns of
+  it.
 
 ## Rules that must always hold
 1. The whole shares in the rows and the staff pool add up exactly to the company's total.
@@ -10,10 +14,12 @@ None.
    the notes and the pool are counted.
 4. Any change to the terms clears everyone's agreement, and nobody is counted as agreeing to terms
    other than the ones that they named.
-5. No investor is sent another's row. Their model depends only on their own row and the totals. So
-   do their replies, except that a new valuation, pool or investment of theirs may be refused as
-   `oversubscribed`. They get no other word for it, even if the cause is too many shares.
-6. Nobody invests or agrees in my name, and no investor changes the shares that I held or my note.
+5. No investor is sent another's row, or their offer, allocation, right or reserve. Their model
+   depends only on their own row and the totals. So do their replies, except that a new valuation,
+   pool or offer of theirs may be refused as `oversubscribed`. They get no other word for it, even
+   if the cause is too many shares.
+6. Nobody invests or agrees in my name. No investor changes the shares that I held, my note, my
+   right, my reserve or the round's size.
 7. A change that was confirmed isn't lost, and one that was refused changes nothing.
 8. A command that its sender may give is accepted, unless README.md or src/refusal.stet gives a
    reason to refuse it. It makes the edit that it names, and no other.
@@ -22,12 +28,24 @@ None.
 11. An amount or a percentage is accepted only if it's spelled as README.md says, and is then
     recorded exactly as written.
 12. If the server starts, every token that it was given can sign in, and none is under 16 bytes.
+13. Nobody is allocated more than they offered, and the allocations add up, to the cent, to the
+    offers or the size, whichever is less.
+14. A party with a pro rata right gets at least their offer or their pro rata amount, whichever is
+    less, whatever others offer or have reserved.
 
 ## Other rules
 - Investors get exact, live totals, with no names. A proposal with no answer is refused to its
   sender alone, and nobody else is told of it.
-- Who may change what is as in README.md's table. A founder can't turn down an offer or lock the
-  terms, and nobody is told who moved the valuation.
+- Who may change what is as in README.md's table. A founder can't turn down one party's offer or
+  lock the terms, and nobody is told who moved the valuation.
+- A line is read before its sender's role is checked. So an investor's `SIZE 0` or `RESERVE Zed 5`
+  gets `bad_arguments`, and a well-formed one gets `not_started` until there's a round.
+- A size is only solved for as far as it's offered. So one that's too large for the pool is
+  accepted, and the offer that would leave the terms with no answer is refused.
+- Any party with a row may have a right or a reserve, even a founder. A right with no shares behind
+  it shows `prorata=0.00`.
+- A pro rata amount follows the shares that the notes convert into, so it can move with the
+  valuation and the pool.
 - A cap is post-money: it's measured against the shares already held plus all that the notes convert
   into. So $1M at a $10M cap is a tenth of the company before the pool and the new money.
 - The valuation is pre-money. It includes the converted notes and the staff pool, so neither dilutes
@@ -41,12 +59,13 @@ None.
   start with a token that has an ASCII control character, isn't UTF-8 or is listed twice.
 - Nothing slows down guesses that come through a proxy, or checks that a token is random.
 - A round is saved under names and not tokens, so a party who is given a new token keeps their row.
-- A party has one row, which can have shares held, one note and new money. A backer with two notes
+- A party has one row, which can have shares held, one note and an offer. A backer with two notes
   needs two names.
 - A founder may add a name that has no token yet. It counts among the parties, and can't agree until
   it has one.
 - A founder with no row still sees and edits the round, but can't invest or agree.
-- Removing a party forgets their shares, note and investment, even if they're added again.
+- Removing a party forgets their shares, note, offer, right and reserve, even if they're added
+  again.
 - A command that leaves the terms as they were keeps the version and everyone's agreement. Undoing a
   change doesn't bring agreement back.
 - Full agreement doesn't lock the round. A later change clears it like any other.
@@ -56,17 +75,19 @@ None.
   with no message, if it takes 30 seconds over a line, or leaves the server unable to send for 60.
 
 ### Known limits, which the owner accepts
-- Totals can give a row away. However many parties there are, a version changes one row at most, so
-  the step in `raised` or `held` is one party's figure, to the cent or the share. A total that only
-  one party adds to is that party's figure too. Anyone who moves the valuation and watches the
-  totals can work out a lone note's cap, and its amount for a given discount.
+- Totals can give a row away. However many parties there are, a version changes one party's terms at
+  most, so the step in `held` or `offered` (or in `raised`, with no size) is one party's figure, to
+  the share or the cent. A total that only one party adds to is that party's figure too. Anyone who
+  moves the valuation and watches the totals can work out a lone note's cap, and its amount for a
+  given discount.
 - A refusal can give a note away. With a valuation of $20M, Ivy is sent the same model whether Eve's
   note is $1M at a $5M cap or $2M at a $10M cap. Her `VALUATION 1500000` is accepted for the first,
   and gets `oversubscribed` for the second. A refused try leaves no trace, so by working up from
   below she can learn what the notes add up to, with just one visible change. `POOL` and `INVEST`
   can be used in the same way.
-- One investor can block a pool by offering a trillion dollars, or keep clearing everyone's
-  agreement. A founder can only remove them, which forgets their note.
+- With no size, one investor can block a pool by offering a trillion dollars. With a size, the same
+  offer can block `SIZE none`. They can also keep clearing everyone's agreement. A founder can only
+  remove them, which forgets their note.
 - An investor with no row can tell whether the round has started, since `not_started` then gives way
   to `forbidden`.
 - The limit of a trillion shares also counts the fractions that notes lose by rounding, so a total
