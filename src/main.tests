@@ -548,6 +548,31 @@ test "a party who is given a new token finds the round as they left it" {
   })
 }
 
+// The journal that the last release without sizes left after README.md's example round and Ivy's
+// AGREE 6, less the zeros that pad it.
+const unsized_round: [(Str, [u8])] = embed "../test/unsized_round/"
+
+fn start_on_unsized_round() {
+  for (name, contents) in unsized_round { scenarios.write_file("data/{name}", contents) }
+  start([])
+}
+
+test "a round that was saved before there were sizes keeps its figures, version and agreements" {
+  with_new_machine(() => {
+    start_on_unsized_round()
+    expect log_in("ann") == """
+      HELLO ann founder
+      MODEL version=6 valuation=11500000.00 pool=10.00 raised=3500000.00 price=1.000000
+      ROW ann shares=8000000 percent=53.3333 held=8000000 invested=0.00 bought=0 agreed=no
+      ROW eve shares=2000000 percent=13.3333 held=0 invested=0.00 bought=0 agreed=no note=1000000.00 discount=20.00 cap=5000000.00 converted=2000000 by=cap at=0.500000
+      ROW ivy shares=3500000 percent=23.3333 held=0 invested=3500000.00 bought=3500000 agreed=yes
+      TOTAL shares=15000000 held=8000000 issued=5500000 pool=1500000 agreed=1/3
+      END
+
+      """
+  })
+}
+
 test "after a restart, the settings decide who signs in and what they see" {
   with_server(() => {
     open_round()
