@@ -66,7 +66,7 @@ pub CapTable is store.Row
 // An early backer gets the better of their discount and their cap, and all new money pays the
 // round's price.
 spec fn is_priced(row: Row, value: Int, capitalization: Int) -> Bool {
-  row.bought == at_round_price(row.party.investment, value, capitalization)
+  row.bought == at_round_price(row.party.offer, value, capitalization)
     and row.converted() == converted_for(row.party, value, capitalization)
 }
 
@@ -221,8 +221,8 @@ fn row_for(party: Party, round: RoundValuation, capitalization: PositiveShares) 
 
   claim if succeeds { is_explained(result, round / whole, capitalization) }
 
-  proof solver_proofs.round_price_in_fine_units(party.investment, round / whole, capitalization)
-  bought = shares_for(party.investment, round, capitalization)
+  proof solver_proofs.round_price_in_fine_units(party.offer, round / whole, capitalization)
+  bought = shares_for(party.offer, round, capitalization)
   note = party.note else return Row { party, conversion: none, bought }
 
   proof solver_proofs.lower_valuation_is_better(note, round / whole, capitalization)

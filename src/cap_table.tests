@@ -9,7 +9,7 @@ fn CapTable.shares(self) -> List<Int> { @rows.map(row => row.shares()) }
 const ann: Party = Party { name: "ann", held: 7_000_000 }
 
 test "the pool comes out of the pre-money valuation, so it doesn't dilute the new money" {
-  ivy = Party { name: "ivy", investment: 2_000_000 }
+  ivy = Party { name: "ivy", offer: 2_000_000 }
   solved = solve(terms_of(8_000_000, 10, [ann, ivy]))
   expect solved.price == 1
   expect solved.shares() == [7_000_000, 2_000_000]
@@ -17,7 +17,7 @@ test "the pool comes out of the pre-money valuation, so it doesn't dilute the ne
 }
 
 test "a purchase is rounded down, and the pool is rounded up" {
-  parties: List<Party> = [Party { name: "ann", held: 3 }, Party { name: "ivy", investment: 99.99 }]
+  parties: List<Party> = [Party { name: "ann", held: 3 }, Party { name: "ivy", offer: 99.99 }]
   solved = solve(terms_of(100, 0, parties))
   expect solved.price == 33.333333
   expect solved.shares() == [3, 2] and solved.pool == 0 and solved.total == 5
@@ -31,7 +31,7 @@ test "a price that's halfway between two millionths is shown as the higher" {
 }
 
 test "terms with no answer are refused" {
-  ivy = Party { name: "ivy", investment: 100 }
+  ivy = Party { name: "ivy", offer: 100 }
   expect solve(terms_of(100, 0, [])) fails :no_shares_held
   expect solve(terms_of(100, 0, [ivy])) fails :no_shares_held
   expect solve(terms_of(100, 50, [ann, ivy])) fails :oversubscribed
@@ -40,7 +40,7 @@ test "terms with no answer are refused" {
 
 test "a company can have a trillion shares, and no more" {
   most = Party { name: "bob", held: max_shares }
-  rich = Party { name: "ivy", investment: 1_000_000_000_000 }
+  rich = Party { name: "ivy", offer: 1_000_000_000_000 }
   expect solve(terms_of(100, 0, [most])).total == max_shares
   expect solve(terms_of(100, 0, [most, ann])) fails :too_many_shares
   expect solve(terms_of(100, 0.01, [most])) fails :too_many_shares
@@ -63,7 +63,7 @@ test "a capped note, a discounted note, the pool and the new money are solved to
     ann,
     backer("eve", 1_000_000, 20, 5_000_000),
     backer("joe", 800_000, 20, 9_000_000),
-    Party { name: "ivy", investment: 3_500_000 },
+    Party { name: "ivy", offer: 3_500_000 },
   ]))
   expect solved.price == 1
   expect solved.rows[1].conversion == Conversion { shares: 2_000_000, basis: :cap, price: 0.5 }
@@ -79,7 +79,7 @@ test "a cap takes over one cent past the point where it ties with the discount" 
 }
 
 test "in a round below the cap, a note with no discount pays the round's price" {
-  both = Party { ..backer("eve", 1_000_000, 0, 50_000_000), held: 5, investment: 1_000_000 }
+  both = Party { ..backer("eve", 1_000_000, 0, 50_000_000), held: 5, offer: 1_000_000 }
   row = solve(terms_of(8_000_000, 0, [ann, both])).rows[1]
   expect row.converted() == 1_000_000 and row.bought == 1_000_000
   expect row.shares() == 2_000_005
@@ -111,7 +111,7 @@ test "the notes' fractions of a share count toward the trillion" {
 test "the price is the one for the rounded capitalization" {
   // The exact capitalization is 7,000,047.98, whose price would be shown as 3.821507.
   solved = solve(terms_of(26_823_155, 0.27, [
-    Party { name: "ann", held: 7_000_013, investment: 50.05 },
+    Party { name: "ann", held: 7_000_013, offer: 50.05 },
     backer("eve", 9.04, 0, 2_150_000),
     backer("ivy", 9.04, 0.38, none),
     backer("joe", 12.05, 0.57, none),
@@ -139,7 +139,7 @@ fn estimate(terms: Terms) -> Estimate {
     })
 
     shares = List.filled_by(terms.parties.size, i => {
-      F64(terms.parties[i].held) + from_notes[i] + F64(terms.parties[i].investment) / price
+      F64(terms.parties[i].held) + from_notes[i] + F64(terms.parties[i].offer) / price
     })
 
     converted = from_notes.sum()
@@ -151,10 +151,10 @@ fn estimate(terms: Terms) -> Estimate {
 }
 
 // A u8 or a u16 is scaled to each of these, so that the round is one where the model settles.
-data Sample { held: u16, investment: u16, note: (u16, u8, u8?)? }
+data Sample { held: u16, offer: u16, note: (u16, u8, u8?)? }
 
 fn Sample.party(self) -> Party {
-  var party = Party { name: "p", held: @held, investment: Usd.units(Int(@investment) * 1_001) }
+  var party = Party { name: "p", held: @held, offer: Usd.units(Int(@offer) * 1_001) }
   if @note is some((amount, discount, cap)) {
     party.note = Note {
       amount: Usd.units(1 + Int(amount) * 301),

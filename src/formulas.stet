@@ -7,7 +7,7 @@ import ./terms { Money, Note, Party, Terms }
 // post-money valuation. The round's price is this value divided by the capitalization.
 pub spec fn value_without_pool(terms: Terms) -> Int {
   pre_money = terms.valuation.units
-  post_money = pre_money + terms.parties.sum(party => party.investment).units
+  post_money = pre_money + terms.parties.sum(party => party.offer).units
   10_000 * pre_money - terms.pool.units * post_money
 }
 
@@ -97,7 +97,7 @@ pub spec fn capitalization_of(parties: [Party], value: Int) -> Int {
 pub spec fn owned_by(party: Party, value: Int, capitalization: Int) -> Int {
   party.held
     + converted_for(party, value, capitalization)
-    + at_round_price(party.investment, value, capitalization)
+    + at_round_price(party.offer, value, capitalization)
 }
 
 // Why the terms can't be solved, or none if they can.

@@ -20,8 +20,8 @@ spec fn look_alike(a: Round, b: Round, name: Name) -> Bool {
     and x.total == y.total
     and x.terms.parties.size == y.terms.parties.size
     and x.terms.parties.sum(party => party.held) == y.terms.parties.sum(party => party.held)
-    and x.terms.parties.sum(party => party.investment.units)
-      == y.terms.parties.sum(party => party.investment.units)
+    and x.terms.parties.sum(party => party.offer.units)
+      == y.terms.parties.sum(party => party.offer.units)
     and a.agreed_count() == b.agreed_count()
     and a.has_agreed(name) == b.has_agreed(name)
     and any row in x.rows { row.party.name == name and y.rows.has(row) }
@@ -67,8 +67,8 @@ spec fn proposes_new_terms(view: View, command: Command) -> Bool {
   match change {
     :set_valuation(amount) => amount != view.summary.valuation
     :set_pool(percent) => percent != view.summary.pool_percent
-    :set_investment(name, amount) =>
-      view.entries is [own] and own.row.party.name == name and own.row.party.investment != amount
+    :set_offer(name, amount) =>
+      view.entries is [own] and own.row.party.name == name and own.row.party.offer != amount
     :add(_) | :remove(_) | :set_held(_, _) | :set_note(_, _) => false
   }
 }

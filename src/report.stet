@@ -23,7 +23,7 @@ fn row_line(entry: Entry, total: Shares) -> Text {
   agreed = if entry.has_agreed { "yes" } else { "no" }
   percent = ownership(row, total)
   "ROW {row.party.name} shares={row.shares()} percent={percent} held={row.party.held}"
-    + " invested={row.party.investment} bought={row.bought} agreed={agreed}{note_fields(row)}\n"
+    + " invested={row.party.offer} bought={row.bought} agreed={agreed}{note_fields(row)}\n"
 }
 
 fn ownership(row: Row, total: Shares) -> Ownership {

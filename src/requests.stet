@@ -21,7 +21,7 @@ pub fn parse_command(line: [u8], sender: Name) -> Command {
     ["NOTE", name, "none"] => :change(:set_note(parse_name(name), none))
     ["NOTE", name, amount, discount, cap] =>
       :change(:set_note(parse_name(name), parse_note(amount, discount, cap)))
-    ["INVEST", amount] => :change(:set_investment(sender, parse_money(amount)))
+    ["INVEST", amount] => :change(:set_offer(sender, parse_money(amount)))
     ["VALUATION", amount] => :change(:set_valuation(parse_positive_money(amount)))
     ["POOL", percent] => :change(:set_pool(parse_percent(percent)))
     ["AGREE", version] => :agree(parse_number(version))
@@ -113,7 +113,7 @@ spec fn says(words: [List<u8>], at: Size, hundredths: Int) -> Bool {
 spec fn has_amounts_as_written(command: Command, words: [List<u8>]) -> Bool {
   match command {
     :start(amount, _) | :change(:set_valuation(amount)) => says(words, 1, amount.units)
-    :change(:set_investment(_, amount)) => says(words, 1, amount.units)
+    :change(:set_offer(_, amount)) => says(words, 1, amount.units)
     :change(:set_pool(percent)) => says(words, 1, percent.units)
     :change(:set_note(_, some(note))) => says(words, 2, note.amount.units)
       and says(words, 3, note.discount.units)

@@ -1,9 +1,9 @@
 fn parse(line: Str) -> Command { parse_command(line, "ann") }
 
 expect parse(" POOL \t 12.5 ") == :change(:set_pool(12.5))
-expect parse("INVEST 0") == :change(:set_investment("ann", 0))
-expect parse("INVEST 1000000000000") == :change(:set_investment("ann", 1_000_000_000_000))
-expect parse("INVEST {"0".repeat(1_000)}7.05") == :change(:set_investment("ann", 7.05))
+expect parse("INVEST 0") == :change(:set_offer("ann", 0))
+expect parse("INVEST 1000000000000") == :change(:set_offer("ann", 1_000_000_000_000))
+expect parse("INVEST {"0".repeat(1_000)}7.05") == :change(:set_offer("ann", 7.05))
 
 expect parse("NOTE eve 5 99.99 none")
   == :change(:set_note("eve", Note { amount: 5, discount: 99.99, cap: none }))

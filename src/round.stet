@@ -40,7 +40,7 @@ pub spec fn Round.agreed_count(self) -> Int {
 pub spec fn Round.is_solved(self) -> Bool { @solved.is_solution() }
 
 pub spec fn Round.is_first(self, name: Name, valuation: PositiveMoney, held: Shares) -> Bool {
-  founder = Party { name, held, note: none, investment: 0 }
+  founder = Party { name, held, note: none, offer: 0 }
   @solved.terms == Terms { valuation, pool: 0, parties: [founder] }
     and @version == 1
     and @agreed.size == 0
@@ -69,7 +69,7 @@ pub fn start(caller: Caller, valuation: PositiveMoney, held: Shares) -> Round {
 fn Round.allows(self, caller: Caller, change: Change) -> Bool {
   match change {
     :add(_) | :remove(_) | :set_held(_, _) | :set_note(_, _) => caller.role is :founder
-    :set_investment(name, _) => name == caller.name and @solved.terms.has_party(name)
+    :set_offer(name, _) => name == caller.name and @solved.terms.has_party(name)
     :set_valuation(_) | :set_pool(_) => @admits(caller)
   }
 }
@@ -81,7 +81,7 @@ fn Round.admits(self, caller: Caller) -> Bool {
 
 spec fn only_invested(name: Name, before: [Party], after: [Party]) -> Bool {
   after.size == before.size and every i in 0..after.size {
-    after[i] == Party { ..before[i], investment: after[i].investment }
+    after[i] == Party { ..before[i], offer: after[i].offer }
       and (after[i].name == name or after[i] == before[i])
   }
 }
@@ -91,7 +91,7 @@ pub spec fn is_permitted(caller: Caller, has_row: Bool, change: Change) -> Bool 
   match change {
     :add(_) | :remove(_) | :set_held(_, _) | :set_note(_, _) => caller.role is :founder
     :set_valuation(_) | :set_pool(_) => caller.role is :founder or has_row
-    :set_investment(name, _) => has_row and name == caller.name
+    :set_offer(name, _) => has_row and name == caller.name
   }
 }
 
@@ -131,9 +131,9 @@ pub fn Round.change(edit self, caller: Caller, change: Change) {
 
   // Nobody is put down for an amount that they didn't offer themselves.
   claim every party in @solved.terms.parties {
-    party.name == caller.name or party.investment == 0 or any was in before {
-      was.name == party.name and was.investment == party.investment
-    }
+    party.name == caller.name
+      or party.offer == 0
+      or any was in before { was.name == party.name and was.offer == party.offer }
   }
 
   // An investor can't add or remove a party, or touch anyone's shares or note, even their own.
@@ -237,7 +237,7 @@ spec fn Round.is_summed_up_by(self, summary: Summary) -> Bool {
   version == @version
     and valuation == @solved.terms.valuation
     and pool_percent == @solved.terms.pool
-    and raised.units == everyone.sum(party => party.investment.units)
+    and raised.units == everyone.sum(party => party.offer.units)
     and price == @solved.price
     and held == everyone.sum(party => party.held)
     and issued

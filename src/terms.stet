@@ -1,5 +1,6 @@
 // What the parties negotiate. Each number's range is part of its type, so it's checked once, where
 // it's read from a request or from the disk.
+import server/store
 import ./refusal { Refusal }
 
 pub const max_parties = 500
@@ -26,8 +27,10 @@ pub data Party {
   name: Name,
   held: Shares = 0,  // The shares that they had before the round.
   note: Note? = none,
-  investment: Money = 0,  // Their new money.
+  offer: Money = 0,  // The new money that they're willing to put in.
 }
+
+pub Party is store.Row { offer as "investment" }
 
 pub data Terms {
   valuation: PositiveMoney,  // Before the new money.
@@ -40,11 +43,11 @@ pub type Change =
   | remove(name: Name)
   | set_held(name: Name, shares: Shares)
   | set_note(name: Name, note: Note?)
-  | set_investment(name: Name, amount: Money)
+  | set_offer(name: Name, amount: Money)
   | set_valuation(PositiveMoney)
   | set_pool(Percent)
 
-pub fn Terms.raised(self) -> Usd { @parties.sum(party => party.investment) }
+pub fn Terms.raised(self) -> Usd { @parties.sum(party => party.offer) }
 
 pub fn Terms.has_party(self, name: Name) -> Bool {
   claim result == @lists(name)
@@ -79,7 +82,7 @@ pub fn Terms.changed(self, change: Change) -> Terms {
     :remove(name) => _ = parties.remove(@position(name))
     :set_held(name, shares) => parties[@position(name)].held = shares
     :set_note(name, note) => parties[@position(name)].note = note
-    :set_investment(name, amount) => parties[@position(name)].investment = amount
+    :set_offer(name, amount) => parties[@position(name)].offer = amount
     :set_valuation(amount) => valuation = amount
     :set_pool(percent) => pool = percent
   }
@@ -102,11 +105,8 @@ pub spec fn Terms.has_unique_names(self) -> Bool {
 // The party that a change is about, if it's about one.
 spec fn Change.subject(self) -> Name? {
   match self {
-    :add(name)
-      | :remove(name)
-      | :set_held(name, _)
-      | :set_note(name, _)
-      | :set_investment(name, _) => name
+    :add(name) | :remove(name) | :set_held(name, _) | :set_note(name, _) | :set_offer(name, _) =>
+      name
     :set_valuation(_) | :set_pool(_) => none
   }
 }
@@ -125,7 +125,7 @@ spec fn Party.after(self, change: Change) -> Party {
   match change {
     :set_held(name, held) if name == @name => Party { ..self, held }
     :set_note(name, note) if name == @name => Party { ..self, note }
-    :set_investment(name, investment) if name == @name => Party { ..self, investment }
+    :set_offer(name, offer) if name == @name => Party { ..self, offer }
     else => self
   }
 }
@@ -135,8 +135,7 @@ pub spec fn is_edit(before: Terms, change: Change, after: Terms) -> Bool {
   valuation = if change is :set_valuation(amount) { amount } else { before.valuation }
   pool = if change is :set_pool(percent) { percent } else { before.pool }
   after.valuation == valuation and after.pool == pool and match change {
-    :add(name) =>
-      after.parties == before.parties + [Party { name, held: 0, note: none, investment: 0 }]
+    :add(name) => after.parties == before.parties + [Party { name, held: 0, note: none, offer: 0 }]
     :remove(name) => after.parties == before.parties.filter(party => party.name != name)
     else => after.parties == before.parties.map(party => party.after(change))
   }
