@@ -11,6 +11,7 @@
 //     capitalization = held / (1 - the sum of the notes' fractions)
 import big { Integer }
 import server/store
+import ./allocation
 import ./formulas {
   at_round_price, capitalization_of, converted_for, denominator_of, do_notes_take_everything,
   is_consistent, lower_valuation, numerator_of, obstacle_to, owned_by, value_without_pool,
@@ -35,7 +36,15 @@ pub type Price = Decimal(6)  // In dollars for one share.
 
 pub type Basis = discount | cap
 pub data Conversion { shares: Shares, basis: Basis, price: Price }
-pub data Row { party: Party, conversion: Conversion?, bought: Shares }
+
+pub data Row {
+  party: Party,
+  conversion: Conversion?,
+  bought: Shares,
+  cut: Money = 0,  // The part of their offer that isn't taken. Rounds saved before sizes have none.
+} where cut <= party.offer
+
+pub fn Row.allocation(self) -> Money { @party.offer - @cut }
 
 pub fn Row.converted(self) -> Shares { @conversion?.shares else 0 }
 
@@ -66,7 +75,7 @@ pub CapTable is store.Row
 // An early backer gets the better of their discount and their cap, and all new money pays the
 // round's price.
 spec fn is_priced(row: Row, value: Int, capitalization: Int) -> Bool {
-  row.bought == at_round_price(row.party.offer, value, capitalization)
+  row.bought == at_round_price(row.allocation(), value, capitalization)
     and row.converted() == converted_for(row.party, value, capitalization)
 }
 
@@ -120,10 +129,13 @@ pub fn solve(terms: Terms) -> CapTable {
 
   valuation = round_valuation(terms)
   capitalization = solve_capitalization(terms.parties, valuation)
+  allocations = allocation.allocate(terms)
 
   proof solver_proofs.nobody_owns_more_than_everyone(terms.parties, value, capitalization)
   var rows = List<Row>()
-  for party in terms.parties { rows.push(row_for(party, valuation, capitalization)) }
+  for at, party in terms.parties {
+    rows.push(row_for(party, allocations[at], valuation, capitalization))
+  }
 
   prove rows.sum(row => row.shares())
     == terms.parties.sum(party => owned_by(party, value, capitalization))
@@ -206,7 +218,14 @@ fn solve_capitalization(parties: [Party], round: RoundValuation) -> PositiveShar
   capitalization
 }
 
-fn row_for(party: Party, round: RoundValuation, capitalization: PositiveShares) -> Row {
+fn row_for(
+  party: Party,
+  allocated: Money,
+  round: RoundValuation,
+  capitalization: PositiveShares,
+) -> Row {
+  require allocated <= party.offer
+
   claim if fails {
     fails :too_many_shares and owned_by(party, round / whole, capitalization) > max_shares
   }
@@ -221,12 +240,13 @@ fn row_for(party: Party, round: RoundValuation, capitalization: PositiveShares) 
 
   claim if succeeds { is_explained(result, round / whole, capitalization) }
 
-  proof solver_proofs.round_price_in_fine_units(party.offer, round / whole, capitalization)
-  bought = shares_for(party.offer, round, capitalization)
-  note = party.note else return Row { party, conversion: none, bought }
+  proof solver_proofs.round_price_in_fine_units(allocated, round / whole, capitalization)
+  bought = shares_for(allocated, round, capitalization)
+  cut = party.offer - allocated
+  note = party.note else return Row { party, conversion: none, bought, cut }
 
   proof solver_proofs.lower_valuation_is_better(note, round / whole, capitalization)
-  Row { party, conversion: convert(note, round, capitalization), bought }
+  Row { party, conversion: convert(note, round, capitalization), bought, cut }
 }
 
 fn convert(note: Note, round: RoundValuation, capitalization: PositiveShares) -> Conversion {

@@ -284,6 +284,7 @@ test "every kind of change clears everyone's agreement" {
       "NOTE eve 1 0 none",
       "ADD joe",
       "REMOVE ivy",
+      "SIZE 5",
     )
     expect ask("ann", change) == "OK 4"
     expect receive("eve").contains("agreed=0/")
@@ -722,6 +723,80 @@ test "a shutdown doesn't wait for a party who is only listening" {
   })
 }
 
+// ## Sizing the round, and sharing it out
+
+// A party's line in a founder's view.
+fn row_of(name: Str) -> Text {
+  founders_view().lines().first_where(line => line.starts_with("ROW {name} "))
+    else panic("{name} has no row")
+}
+
+// One field of Eve's, Ivy's and Joe's rows.
+fn investors_field(field: Str) -> List<Text> {
+  ["eve", "ivy", "joe"].map(name => {
+    row_of(name).words().filter_map(word => Text(try word.strip_prefix("{field}="))).join(" ")
+  })
+}
+
+// Each of the next functions carries on from the one before, starting from the example round.
+fn offer_more_than_the_size() {
+  expect ask("ann", "SIZE 3500000") == "OK 7"
+  expect founders_view().contains(" agreed=0/3\n")
+  expect ask("ann", "ADD joe") == "OK 8"
+  _ = log_in("joe")
+  expect send("joe", "INVEST 1500000") == """
+    OK 9
+    MODEL version=9 valuation=11500000.00 pool=10.00 raised=3500000.00 price=1.000000 size=3500000.00 offered=5000000.00
+    ROW joe shares=1050000 percent=7.0000 held=0 invested=1050000.00 bought=1050000 agreed=no offered=1500000.00
+    TOTAL shares=15000000 held=8000000 issued=5500000 pool=1500000 agreed=0/4
+    END
+
+    """
+  expect investors_field("invested") == ["0.00", "2450000.00", "1050000.00"]
+}
+
+test "the example round is sized and shared out, whether it's new or was saved before sizes" {
+  with_new_machine(() => {
+    if each(false, true) {
+      start_on_unsized_round()
+      for name in ["ann", "ivy"] { _ = log_in(name) }
+    } else {
+      start([])
+      open_example_round()
+    }
+
+    offer_more_than_the_size()
+  })
+}
+
+test "a spare cent goes to the earliest row, and not to the earliest offer" {
+  with_server(() => {
+    for name in ["ann", "eve", "ivy", "joe"] { _ = log_in(name) }
+    for command in ["START 1000 1000", "ADD joe", "ADD ivy", "ADD eve", "SIZE 100"] {
+      expect ask("ann", command).starts_with("OK")
+    }
+
+    for name in ["eve", "ivy", "joe"] { expect ask(name, "INVEST 50").starts_with("OK") }
+    expect investors_field("invested") == ["33.33", "33.33", "33.34"]
+    expect investors_field("bought") == ["33", "33", "33"]
+    expect founders_view().contains(" raised=100.00 ")
+  })
+}
+
+test "offers that race with a size are all kept, and shared out the same in any order" {
+  with_server(() => {
+    open_round()
+    replies = simulate(only: [], () => {
+      commands = [("ann", "SIZE 1000"), ("eve", "INVEST 3000"), ("ivy", "INVEST 250")]
+      tasks.map(commands, ((name, command)) => ask(name, command))
+    })
+
+    expect replies.sorted() == ["OK 4", "OK 5", "OK 6"]
+    expect row_of("eve").ends_with(" invested=800.00 bought=0 agreed=no offered=3000.00")
+    expect row_of("ivy").ends_with(" invested=200.00 bought=0 agreed=no offered=250.00")
+  })
+}
+
 // ## Room for everyone
 
 type Ending = hang_up | unknown_command | long_line | half_a_line
@@ -807,13 +882,31 @@ const opening: List<Request> = [:start(10, 700), :add(:eve), :add(:ivy), :add(:b
 type Skipped = Int where 0 <= it <= 4
 
 test "everyone is sent what a plain version would send them" (skipped: Skipped, steps: [Step; 24]) {
+  first: List<Step> = opening[..opening.size - skipped].map(request => :send_as_ann(request))
+  expect_same_as_plain(first + steps)
+}
+
+// The offers are over the size, so that most of the random steps change who is cut.
+const crowded_opening: List<Step> = [
+  :send_as_ann(:start(10, 700)),
+  :send_as_ann(:add(:eve)),
+  :send_as_ann(:add(:ivy)),
+  :send_as_ann(:add(:joe)),
+  :send_as_ann(:hold(:eve, 400)),
+  :send_as_ann(:size(4)),
+  :send(:eve, :invest(2)),
+  :send(:ivy, :invest(3)),
+  :send(:joe, :invest(2)),
+]
+
+test "a round that's over its size is shared out as a plain version would" (steps: [Step; 16]) {
+  expect_same_as_plain(crowded_opening + steps)
+}
+
+fn expect_same_as_plain(steps: [Step]) {
   with_server(() => {
     var plain = PlainRound.new()
     for who in Person.all { expect_greeting(plain, who) }
-    for request in opening[..opening.size - skipped] {
-      expect_same_bytes(edit plain, :ann, request)
-    }
-
     for step in steps {
       match step {
         :send(sender, request) => expect_same_bytes(edit plain, sender, request)

@@ -1,6 +1,6 @@
 // A slow, plain version of the server, written from README.md and NOTES.md. It imports none of the
 // server's code. Its numbers are round and small, so that ties and refusals are common and its
-// fractions fit in an i128. Money is in millions of dollars.
+// fractions fit in an i128. Money is in millions of dollars, until it's shared out in cents.
 
 pub type Person = ann | bob | eve | ivy | joe
 
@@ -21,11 +21,12 @@ pub type Request =
   | invest(Millions)
   | valuation(Valuation)
   | pool(Tenths)
+  | size(Valuation?)
   | agree(is_late: Bool)
   | retract
 
-data Party { who: Person, held: Int = 0, note: Note? = none, invested: Int = 0 }
-data Terms { valuation: Int = 0, pool: Int = 0, parties: List<Party> = [] }
+data Party { who: Person, held: Int = 0, note: Note? = none, offer: Int = 0 }
+data Terms { valuation: Int = 0, pool: Int = 0, size: Int? = none, parties: List<Party> = [] }
 
 // The version is 0 until the round starts.
 pub type PlainRound { version: Int = 0, terms: Terms = Terms {}, agreed: List<Person> = [] }
@@ -37,6 +38,8 @@ type Refused { word: Text }
 fn Person.is_founder(self) -> Bool { self is :ann | :bob }
 
 fn dollars(millions: Int) -> Text { "{millions * 1_000_000}.00" }
+
+fn in_cents(millions: Int) -> Int { millions * 100_000_000 }
 
 fn Note.cap_text(self) -> Text {
   if @cap is some(cap) { dollars(cap) } else { "none" }
@@ -54,6 +57,8 @@ pub fn PlainRound.line_for(self, request: Request) -> Text {
     :invest(amount) => "INVEST {dollars(amount)}"
     :valuation(amount) => "VALUATION {dollars(amount)}"
     :pool(tenths) => "POOL {tenths * 10}"
+    :size(some(amount)) => "SIZE {dollars(amount)}"
+    :size(none) => "SIZE none"
     :agree(is_late) => "AGREE {if is_late { max(@version - 1, 0) } else { @version }}"
     :retract => "RETRACT"
   }
@@ -98,9 +103,10 @@ fn PlainRound.apply(edit self, sender: Person, request: Request) {
     :hold(who, held) => next.row_of(who).held = held
     :note(who, note) => next.row_of(who).note = note
     :no_note(who) => next.row_of(who).note = none
-    :invest(amount) => next.row_of(sender).invested = amount
+    :invest(amount) => next.row_of(sender).offer = amount
     :valuation(amount) => next.valuation = amount
     :pool(tenths) => next.pool = tenths
+    :size(amount) => next.size = amount
     :agree(true) => fail Refused { word: "wrong_version" }
     :agree(false) => _ = @agreed.push_unique(sender)
     :retract => @agreed.retain(who => who != sender)
@@ -111,10 +117,49 @@ fn PlainRound.apply(edit self, sender: Person, request: Request) {
   self = PlainRound { version: @version + 1, terms: next, agreed: [] }
 }
 
+// ## Sharing out
+// Amounts here are in cents.
+
+pub data Bid { offer: Int }
+
+pub fn share_out(limit: Int?, bids: [Bid]) -> List<Int> {
+  size = limit else return bids.map(bid => bid.offer)
+  if bids.sum(bid => bid.offer) <= size { return bids.map(bid => bid.offer) }
+
+  var given = List.filled(bids.size, 0)
+  for goals in [bids.map(bid => bid.offer)] {
+    left = size - given.sum()
+    lacks =
+      List.filled_by(bids.size, i => max(min(goals[i], min(bids[i].offer, size)) - given[i], 0))
+    extra = if lacks.sum() <= left { lacks } else { split(left, lacks) }
+    for i, cents in extra { given[i] += cents }
+  }
+
+  given
+}
+
+fn split(amount: Int, lacks: [Int]) -> List<Int> {
+  var parts = lacks.map(lack => Int(i128(amount) * lack / lacks.sum()))
+  var dropped = lacks.map(lack => i128(amount) * lack % lacks.sum())
+  while parts.sum() < amount {
+    var largest = 0
+    for i, fraction in dropped {
+      if fraction > dropped[largest] { largest = i }
+    }
+
+    parts[largest] += 1
+    dropped[largest] = 0
+  }
+
+  parts
+}
+
 // ## Figures
 // A price is a worth divided by the capitalization. Worths are in hundredths of a million.
 
-fn Terms.raised(self) -> Int { @parties.sum(party => party.invested) }
+fn Terms.offered(self) -> Int { @parties.sum(party => party.offer) }
+
+fn Terms.raised(self) -> Int { min(@offered(), @size else @offered()) }
 
 fn Terms.round_worth(self) -> Int { 100 * @valuation - 10 * @pool * (@valuation + @raised()) }
 
@@ -154,11 +199,15 @@ pub fn PlainRound.text_for(self, viewer: Person) -> Text {
 
   terms = @terms
   capitalization = terms.capitalization() catch _ { panic("these terms were accepted") }
-  bought = terms.parties.map(party => 100 * party.invested * capitalization / terms.round_worth())
   converted = terms.parties.map(party => {
     note = party.note else return 0
     100 * note.amount * capitalization / terms.note_worth(note).0
   })
+
+  bids = terms.parties.map(party => Bid { offer: in_cents(party.offer) })
+  invested = share_out(terms.size.map(size => in_cents(size)), bids)
+  bought =
+    invested.map(cents => Int(i128(cents) * capitalization / (1_000_000 * terms.round_worth())))
 
   held = terms.parties.sum(party => party.held)
   issued = bought.sum() + converted.sum()
@@ -168,12 +217,18 @@ pub fn PlainRound.text_for(self, viewer: Person) -> Text {
 
   var text =
     "MODEL version={@version} valuation={dollars(terms.valuation)} pool={terms.pool * 10}.00"
-      + " raised={dollars(terms.raised())} price={price}\n"
+      + " raised={dollars(terms.raised())} price={price}"
+  if terms.size is some(size) {
+    text.add(" size={dollars(size)} offered={dollars(terms.offered())}")
+  }
+
+  text.add("\n")
+
   for i, party in terms.parties {
     if not viewer.is_founder() and party.who != viewer { continue }
     shares = party.held + converted[i] + bought[i]
     text.add("ROW {party.who.name} shares={shares} percent={fixed(100 * shares, total, 4)}")
-    text.add(" held={party.held} invested={dollars(party.invested)} bought={bought[i]}")
+    text.add(" held={party.held} invested={fixed(invested[i], 100, 2)} bought={bought[i]}")
     text.add(if @agreed.has(party.who) { " agreed=yes" } else { " agreed=no" })
     if party.note is some(note) {
       (worth, basis) = terms.note_worth(note)
@@ -183,6 +238,7 @@ pub fn PlainRound.text_for(self, viewer: Person) -> Text {
       text.add(" converted={converted[i]} by={basis} at={fixed(10_000 * worth, capitalization, 6)}")
     }
 
+    if terms.size is not none { text.add(" offered={dollars(party.offer)}") }
     text.add("\n")
   }
 

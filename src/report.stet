@@ -9,21 +9,23 @@ type Ownership = Decimal(4)  // As a percentage.
 pub fn render(visible: View?) -> Text {
   View { summary, entries } = visible else return "WAITING\n"
   var text = model_line(summary)
-  for entry in entries { text.add(row_line(entry, summary.total)) }
+  for entry in entries { text.add(row_line(entry, summary)) }
   text + total_line(summary) + "END\n"
 }
 
 fn model_line(summary: Summary) -> Text {
+  sizing = if summary.size is some(size) { " size={size} offered={summary.offered}" } else { "" }
   "MODEL version={summary.version} valuation={summary.valuation} pool={summary.pool_percent}"
-    + " raised={summary.raised} price={summary.price}\n"
+    + " raised={summary.raised} price={summary.price}{sizing}\n"
 }
 
-fn row_line(entry: Entry, total: Shares) -> Text {
+fn row_line(entry: Entry, summary: Summary) -> Text {
   row = entry.row
   agreed = if entry.has_agreed { "yes" } else { "no" }
-  percent = ownership(row, total)
+  percent = ownership(row, summary.total)
   "ROW {row.party.name} shares={row.shares()} percent={percent} held={row.party.held}"
-    + " invested={row.party.offer} bought={row.bought} agreed={agreed}{note_fields(row)}\n"
+    + " invested={row.allocation()} bought={row.bought} agreed={agreed}{note_fields(row)}"
+    + "{allocation_fields(row, summary)}\n"
 }
 
 fn ownership(row: Row, total: Shares) -> Ownership {
@@ -39,6 +41,12 @@ fn note_fields(row: Row) -> Text {
   cap = if note.cap is some(amount) { "{amount}" } else { "none" }
   " note={note.amount} discount={note.discount} cap={cap} converted={conversion.shares}"
     + " by={conversion.basis.name} at={conversion.price}"
+}
+
+fn allocation_fields(row: Row, summary: Summary) -> Text {
+  var text = ""
+  if summary.size is not none { text.add(" offered={row.party.offer}") }
+  text
 }
 
 fn total_line(summary: Summary) -> Text {

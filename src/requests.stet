@@ -24,6 +24,8 @@ pub fn parse_command(line: [u8], sender: Name) -> Command {
     ["INVEST", amount] => :change(:set_offer(sender, parse_money(amount)))
     ["VALUATION", amount] => :change(:set_valuation(parse_positive_money(amount)))
     ["POOL", percent] => :change(:set_pool(parse_percent(percent)))
+    ["SIZE", "none"] => :change(:set_size(none))
+    ["SIZE", amount] => :change(:set_size(parse_positive_money(amount)))
     ["AGREE", version] => :agree(parse_number(version))
     ["RETRACT"] => :retract
     [word, ..] if is_command(word) => fail Refusal.bad_arguments
@@ -33,7 +35,7 @@ pub fn parse_command(line: [u8], sender: Name) -> Command {
 
 fn is_command(word: Str) -> Bool {
   word is "START" | "ADD" | "REMOVE" | "HOLD" | "NOTE" | "INVEST" | "VALUATION" | "POOL" | "AGREE"
-    | "RETRACT"
+    | "RETRACT" | "SIZE"
 }
 
 fn parse_name(word: Str) -> Name { Name.of(word) else fail Refusal.bad_arguments }
@@ -115,6 +117,8 @@ spec fn has_amounts_as_written(command: Command, words: [List<u8>]) -> Bool {
     :start(amount, _) | :change(:set_valuation(amount)) => says(words, 1, amount.units)
     :change(:set_offer(_, amount)) => says(words, 1, amount.units)
     :change(:set_pool(percent)) => says(words, 1, percent.units)
+    :change(:set_size(some(amount))) => says(words, 1, amount.units)
+    :change(:set_size(none)) => words.get(1) == "none"
     :change(:set_note(_, some(note))) => says(words, 2, note.amount.units)
       and says(words, 3, note.discount.units)
       and if note.cap is some(cap) { says(words, 4, cap.units) } else { words.get(4) == "none" }

@@ -40,6 +40,11 @@ test "an argument that's missing, extra, malformed or out of range is refused" {
     "VALUATION 1e999",
     "POOL 100",
     "POOL 10%",
+    "SIZE",
+    "SIZE 0",
+    "SIZE 250.000",
+    "SIZE 1000000000000.01",
+    "SIZE none 5",
     "AGREE",
     "AGREE 99999999999999999999",
     "RETRACT 3",

@@ -41,7 +41,7 @@ pub spec fn Round.is_solved(self) -> Bool { @solved.is_solution() }
 
 pub spec fn Round.is_first(self, name: Name, valuation: PositiveMoney, held: Shares) -> Bool {
   founder = Party { name, held, note: none, offer: 0 }
-  @solved.terms == Terms { valuation, pool: 0, parties: [founder] }
+  @solved.terms == Terms { valuation, pool: 0, parties: [founder], size: none }
     and @version == 1
     and @agreed.size == 0
     and @is_solved()
@@ -69,6 +69,7 @@ pub fn start(caller: Caller, valuation: PositiveMoney, held: Shares) -> Round {
 fn Round.allows(self, caller: Caller, change: Change) -> Bool {
   match change {
     :add(_) | :remove(_) | :set_held(_, _) | :set_note(_, _) => caller.role is :founder
+    :set_size(_) => caller.role is :founder
     :set_offer(name, _) => name == caller.name and @solved.terms.has_party(name)
     :set_valuation(_) | :set_pool(_) => @admits(caller)
   }
@@ -90,6 +91,7 @@ spec fn only_invested(name: Name, before: [Party], after: [Party]) -> Bool {
 pub spec fn is_permitted(caller: Caller, has_row: Bool, change: Change) -> Bool {
   match change {
     :add(_) | :remove(_) | :set_held(_, _) | :set_note(_, _) => caller.role is :founder
+    :set_size(_) => caller.role is :founder
     :set_valuation(_) | :set_pool(_) => caller.role is :founder or has_row
     :set_offer(name, _) => has_row and name == caller.name
   }
@@ -204,6 +206,8 @@ pub data Summary {
   pool_percent: Percent,
   raised: Usd,
   price: Price,
+  size: PositiveMoney?,
+  offered: Usd,  // With no size, this is the same as `raised`.
   held: Int,
   issued: Int,  // For notes and new money together.
   pool: Shares,
@@ -225,6 +229,8 @@ spec fn Round.is_summed_up_by(self, summary: Summary) -> Bool {
     pool_percent,
     raised,
     price,
+    size,
+    offered,
     held,
     issued,
     pool,
@@ -237,8 +243,10 @@ spec fn Round.is_summed_up_by(self, summary: Summary) -> Bool {
   version == @version
     and valuation == @solved.terms.valuation
     and pool_percent == @solved.terms.pool
-    and raised.units == everyone.sum(party => party.offer.units)
+    and raised.units == @solved.rows.sum(row => row.allocation().units)
     and price == @solved.price
+    and size == @solved.terms.size
+    and offered.units == everyone.sum(party => party.offer.units)
     and held == everyone.sum(party => party.held)
     and issued
       == @solved.rows.sum(row => row.conversion?.shares else 0)
@@ -270,8 +278,10 @@ fn Round.summary(self) -> Summary {
     version: @version,
     valuation: @solved.terms.valuation,
     pool_percent: @solved.terms.pool,
-    raised: @solved.terms.raised(),
+    raised: @solved.rows.sum(row => row.allocation()),
     price: @solved.price,
+    size: @solved.terms.size,
+    offered: @solved.terms.offered(),
     held: @solved.rows.sum(row => row.party.held),
     issued: @solved.rows.sum(row => row.converted() + row.bought),
     pool: @solved.pool,

@@ -36,6 +36,7 @@ pub data Terms {
   valuation: PositiveMoney,  // Before the new money.
   pool: Percent = 0,         // The staff's part of the company after the round.
   parties: List<Party>,
+  size: PositiveMoney? = none,  // The most that the round will raise.
 } where parties.size <= max_parties
 
 pub type Change =
@@ -46,8 +47,13 @@ pub type Change =
   | set_offer(name: Name, amount: Money)
   | set_valuation(PositiveMoney)
   | set_pool(Percent)
+  | set_size(PositiveMoney?)
 
-pub fn Terms.raised(self) -> Usd { @parties.sum(party => party.offer) }
+pub fn Terms.offered(self) -> Usd { @parties.sum(party => party.offer) }
+
+pub fn Terms.raised(self) -> Usd {
+  if @size is some(size) { min(@offered(), size) } else { @offered() }
+}
 
 pub fn Terms.has_party(self, name: Name) -> Bool {
   claim result == @lists(name)
@@ -72,7 +78,7 @@ pub fn Terms.changed(self, change: Change) -> Terms {
       == @parties.filter(party => party.name != change.subject())
   }
 
-  var valuation = @valuation, pool = @pool, parties = @parties
+  var valuation = @valuation, pool = @pool, parties = @parties, size = @size
   match change {
     :add(name) => {
       if @has_party(name) { fail Refusal.already_added }
@@ -85,9 +91,10 @@ pub fn Terms.changed(self, change: Change) -> Terms {
     :set_offer(name, amount) => parties[@position(name)].offer = amount
     :set_valuation(amount) => valuation = amount
     :set_pool(percent) => pool = percent
+    :set_size(amount) => size = amount
   }
 
-  Terms { valuation, pool, parties }
+  Terms { valuation, pool, parties, size }
 }
 
 // ## Definitions for claims
@@ -107,7 +114,7 @@ spec fn Change.subject(self) -> Name? {
   match self {
     :add(name) | :remove(name) | :set_held(name, _) | :set_note(name, _) | :set_offer(name, _) =>
       name
-    :set_valuation(_) | :set_pool(_) => none
+    :set_valuation(_) | :set_pool(_) | :set_size(_) => none
   }
 }
 
@@ -134,7 +141,8 @@ spec fn Party.after(self, change: Change) -> Party {
 pub spec fn is_edit(before: Terms, change: Change, after: Terms) -> Bool {
   valuation = if change is :set_valuation(amount) { amount } else { before.valuation }
   pool = if change is :set_pool(percent) { percent } else { before.pool }
-  after.valuation == valuation and after.pool == pool and match change {
+  size = if change is :set_size(amount) { amount } else { before.size }
+  after.valuation == valuation and after.pool == pool and after.size == size and match change {
     :add(name) => after.parties == before.parties + [Party { name, held: 0, note: none, offer: 0 }]
     :remove(name) => after.parties == before.parties.filter(party => party.name != name)
     else => after.parties == before.parties.map(party => party.after(change))
