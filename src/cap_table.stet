@@ -11,14 +11,14 @@
 //     capitalization = held / (1 - the sum of the notes' fractions)
 import big { Integer }
 import server/store
-import ./allocation
+import ./allocation { Allocation }
 import ./formulas {
   at_round_price, capitalization_of, converted_for, denominator_of, do_notes_take_everything,
   is_consistent, lower_valuation, numerator_of, obstacle_to, owned_by, value_without_pool,
 }
 import ./refusal { Refusal }
 import ./solver_proofs
-import ./terms { max_parties, max_shares, Money, Note, Party, Percent, Shares, Terms }
+import ./terms { max_parties, max_shares, Money, Note, Party, Percent, Shares, Terms, Usd }
 
 const whole = 10_000  // 100%, in the units of a Percent.
 
@@ -42,6 +42,7 @@ pub data Row {
   conversion: Conversion?,
   bought: Shares,
   cut: Money = 0,  // The part of their offer that isn't taken. Rounds saved before sizes have none.
+  pro_rata: Usd? = none,  // Their pro rata amount, if they have the right.
 } where cut <= party.offer
 
 pub fn Row.allocation(self) -> Money { @party.offer - @cut }
@@ -129,12 +130,28 @@ pub fn solve(terms: Terms) -> CapTable {
 
   valuation = round_valuation(terms)
   capitalization = solve_capitalization(terms.parties, valuation)
-  allocations = allocation.allocate(terms)
+
+  // The pro rata amounts depend on the notes' shares, which don't depend on who is allocated what.
+  conversions = terms.parties.map(party => conversion_for(party, valuation, capitalization))
+  stakes: List<Shares> = List.filled_by(conversions.size, i => {
+    terms.parties[i].held + (conversions[i]?.shares else 0)
+  })
+
+  allocations = allocation.allocate(terms, stakes)
 
   proof solver_proofs.nobody_owns_more_than_everyone(terms.parties, value, capitalization)
   var rows = List<Row>()
   for at, party in terms.parties {
-    rows.push(row_for(party, allocations[at], valuation, capitalization))
+    Allocation { amount, pro_rata } = allocations[at]
+    proof solver_proofs.round_price_in_fine_units(amount, value, capitalization)
+    bought = shares_for(amount, valuation, capitalization)
+    rows.push(Row {
+      party,
+      conversion: conversions[at],
+      bought,
+      cut: party.offer - amount,
+      pro_rata,
+    })
   }
 
   prove rows.sum(row => row.shares())
@@ -218,38 +235,13 @@ fn solve_capitalization(parties: [Party], round: RoundValuation) -> PositiveShar
   capitalization
 }
 
-fn row_for(
+fn conversion_for(
   party: Party,
-  allocated: Money,
   round: RoundValuation,
   capitalization: PositiveShares,
-) -> Row {
-  require allocated <= party.offer
-
-  claim if fails {
-    fails :too_many_shares and owned_by(party, round / whole, capitalization) > max_shares
-  }
-
-  claim if succeeds {
-    result.party == party and is_priced(result, round / whole, capitalization)
-  }
-
-  claim if succeeds {
-    is_no_worse_for_being_early(result, round / whole, capitalization)
-  }
-
-  claim if succeeds { is_explained(result, round / whole, capitalization) }
-
-  proof solver_proofs.round_price_in_fine_units(allocated, round / whole, capitalization)
-  bought = shares_for(allocated, round, capitalization)
-  cut = party.offer - allocated
-  note = party.note else return Row { party, conversion: none, bought, cut }
-
+) -> Conversion? {
+  note = try party.note
   proof solver_proofs.lower_valuation_is_better(note, round / whole, capitalization)
-  Row { party, conversion: convert(note, round, capitalization), bought, cut }
-}
-
-fn convert(note: Note, round: RoundValuation, capitalization: PositiveShares) -> Conversion {
   (valuation, basis) = best_valuation(note, round)
   shares = shares_for(note.amount, valuation, capitalization)
   Conversion { shares, basis, price: shown_price(valuation, capitalization) }

@@ -119,6 +119,14 @@ test "the price is the one for the rounded capitalization" {
   expect solved.capitalization == 7_000_047 and solved.price == 3.821_508
 }
 
+test "a pro rata amount counts whole shares, and not the fractions that notes lose" {
+  // Each note is worth nine tenths of a share, so the capitalization is 12.
+  backers = ["a", "b", "c"].map(name => backer(name, 0.90, 0, none))
+  founder = Party { name: "ann", held: 10, has_pro_rata: true }
+  solved = solve(Terms { valuation: 12.70, parties: [founder] + backers, size: 60 })
+  expect solved.capitalization == 12 and solved.rows[0].pro_rata == 60
+}
+
 // ## A plain model
 // It works as a spreadsheet with circular references does: in floats and fractional shares, going
 // round the definitions until they settle.

@@ -285,6 +285,7 @@ test "every kind of change clears everyone's agreement" {
       "ADD joe",
       "REMOVE ivy",
       "SIZE 5",
+      "PRORATA eve yes",
     )
     expect ask("ann", change) == "OK 4"
     expect receive("eve").contains("agreed=0/")
@@ -755,6 +756,14 @@ fn offer_more_than_the_size() {
   expect investors_field("invested") == ["0.00", "2450000.00", "1050000.00"]
 }
 
+fn give_a_right() {
+  _ = log_in("eve")
+  expect ask("eve", "INVEST 1000000") == "OK 10"
+  expect ask("ann", "PRORATA eve yes") == "OK 11"
+  expect investors_field("prorata") == ["700000.00", "", ""]
+  expect investors_field("invested") == ["858490.57", "1849056.60", "792452.83"]
+}
+
 test "the example round is sized and shared out, whether it's new or was saved before sizes" {
   with_new_machine(() => {
     if each(false, true) {
@@ -766,6 +775,7 @@ test "the example round is sized and shared out, whether it's new or was saved b
     }
 
     offer_more_than_the_size()
+    give_a_right()
   })
 }
 
@@ -894,6 +904,7 @@ const crowded_opening: List<Step> = [
   :send_as_ann(:add(:joe)),
   :send_as_ann(:hold(:eve, 400)),
   :send_as_ann(:size(4)),
+  :send_as_ann(:pro_rata(:eve, true)),
   :send(:eve, :invest(2)),
   :send(:ivy, :invest(3)),
   :send(:joe, :invest(2)),

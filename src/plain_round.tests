@@ -22,10 +22,18 @@ pub type Request =
   | valuation(Valuation)
   | pool(Tenths)
   | size(Valuation?)
+  | pro_rata(Person, Bool)
   | agree(is_late: Bool)
   | retract
 
-data Party { who: Person, held: Int = 0, note: Note? = none, offer: Int = 0 }
+data Party {
+  who: Person,
+  held: Int = 0,
+  note: Note? = none,
+  offer: Int = 0,
+  has_right: Bool = false,
+}
+
 data Terms { valuation: Int = 0, pool: Int = 0, size: Int? = none, parties: List<Party> = [] }
 
 // The version is 0 until the round starts.
@@ -59,6 +67,8 @@ pub fn PlainRound.line_for(self, request: Request) -> Text {
     :pool(tenths) => "POOL {tenths * 10}"
     :size(some(amount)) => "SIZE {dollars(amount)}"
     :size(none) => "SIZE none"
+    :pro_rata(who, true) => "PRORATA {who.name} yes"
+    :pro_rata(who, false) => "PRORATA {who.name} no"
     :agree(is_late) => "AGREE {if is_late { max(@version - 1, 0) } else { @version }}"
     :retract => "RETRACT"
   }
@@ -107,6 +117,7 @@ fn PlainRound.apply(edit self, sender: Person, request: Request) {
     :valuation(amount) => next.valuation = amount
     :pool(tenths) => next.pool = tenths
     :size(amount) => next.size = amount
+    :pro_rata(who, has_right) => next.row_of(who).has_right = has_right
     :agree(true) => fail Refused { word: "wrong_version" }
     :agree(false) => _ = @agreed.push_unique(sender)
     :retract => @agreed.retain(who => who != sender)
@@ -120,14 +131,20 @@ fn PlainRound.apply(edit self, sender: Person, request: Request) {
 // ## Sharing out
 // Amounts here are in cents.
 
-pub data Bid { offer: Int }
+pub data Bid { offer: Int, shares: Int, has_right: Bool }
+
+pub fn pro_rata(limit: Int?, bids: [Bid], bid: Bid) -> Int? {
+  if not bid.has_right { return none }
+  Int(i128(limit else bids.sum(each => each.offer)) * bid.shares / bids.sum(each => each.shares))
+}
 
 pub fn share_out(limit: Int?, bids: [Bid]) -> List<Int> {
   size = limit else return bids.map(bid => bid.offer)
   if bids.sum(bid => bid.offer) <= size { return bids.map(bid => bid.offer) }
 
   var given = List.filled(bids.size, 0)
-  for goals in [bids.map(bid => bid.offer)] {
+  rights = bids.map(bid => pro_rata(size, bids, bid) else 0)
+  for goals in [rights, bids.map(bid => bid.offer)] {
     left = size - given.sum()
     lacks =
       List.filled_by(bids.size, i => max(min(goals[i], min(bids[i].offer, size)) - given[i], 0))
@@ -204,8 +221,17 @@ pub fn PlainRound.text_for(self, viewer: Person) -> Text {
     100 * note.amount * capitalization / terms.note_worth(note).0
   })
 
-  bids = terms.parties.map(party => Bid { offer: in_cents(party.offer) })
-  invested = share_out(terms.size.map(size => in_cents(size)), bids)
+  bids = List.filled_by(terms.parties.size, i => {
+    party = terms.parties[i]
+    Bid {
+      offer: in_cents(party.offer),
+      shares: party.held + converted[i],
+      has_right: party.has_right,
+    }
+  })
+
+  limit = terms.size.map(size => in_cents(size))
+  invested = share_out(limit, bids)
   bought =
     invested.map(cents => Int(i128(cents) * capitalization / (1_000_000 * terms.round_worth())))
 
@@ -239,6 +265,7 @@ pub fn PlainRound.text_for(self, viewer: Person) -> Text {
     }
 
     if terms.size is not none { text.add(" offered={dollars(party.offer)}") }
+    if pro_rata(limit, bids, bids[i]) is some(cents) { text.add(" prorata={fixed(cents, 100, 2)}") }
     text.add("\n")
   }
 

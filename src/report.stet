@@ -46,6 +46,7 @@ fn note_fields(row: Row) -> Text {
 fn allocation_fields(row: Row, summary: Summary) -> Text {
   var text = ""
   if summary.size is not none { text.add(" offered={row.party.offer}") }
+  if row.pro_rata is some(amount) { text.add(" prorata={amount}") }
   text
 }
 

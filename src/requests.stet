@@ -26,6 +26,8 @@ pub fn parse_command(line: [u8], sender: Name) -> Command {
     ["POOL", percent] => :change(:set_pool(parse_percent(percent)))
     ["SIZE", "none"] => :change(:set_size(none))
     ["SIZE", amount] => :change(:set_size(parse_positive_money(amount)))
+    ["PRORATA", name, "yes"] => :change(:set_pro_rata(parse_name(name), true))
+    ["PRORATA", name, "no"] => :change(:set_pro_rata(parse_name(name), false))
     ["AGREE", version] => :agree(parse_number(version))
     ["RETRACT"] => :retract
     [word, ..] if is_command(word) => fail Refusal.bad_arguments
@@ -35,7 +37,7 @@ pub fn parse_command(line: [u8], sender: Name) -> Command {
 
 fn is_command(word: Str) -> Bool {
   word is "START" | "ADD" | "REMOVE" | "HOLD" | "NOTE" | "INVEST" | "VALUATION" | "POOL" | "AGREE"
-    | "RETRACT" | "SIZE"
+    | "RETRACT" | "SIZE" | "PRORATA"
 }
 
 fn parse_name(word: Str) -> Name { Name.of(word) else fail Refusal.bad_arguments }
@@ -123,6 +125,7 @@ spec fn has_amounts_as_written(command: Command, words: [List<u8>]) -> Bool {
       and says(words, 3, note.discount.units)
       and if note.cap is some(cap) { says(words, 4, cap.units) } else { words.get(4) == "none" }
     :change(:set_note(_, none) | :add(_) | :remove(_) | :set_held(_, _)) => true
+    :change(:set_pro_rata(_, _)) => true
     :agree(_) | :retract => true
   }
 }

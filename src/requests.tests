@@ -45,6 +45,9 @@ test "an argument that's missing, extra, malformed or out of range is refused" {
     "SIZE 250.000",
     "SIZE 1000000000000.01",
     "SIZE none 5",
+    "PRORATA eve",
+    "PRORATA eve maybe",
+    "PRORATA Eve yes",
     "AGREE",
     "AGREE 99999999999999999999",
     "RETRACT 3",

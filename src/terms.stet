@@ -28,6 +28,7 @@ pub data Party {
   held: Shares = 0,  // The shares that they had before the round.
   note: Note? = none,
   offer: Money = 0,  // The new money that they're willing to put in.
+  has_pro_rata: Bool = false,
 }
 
 pub Party is store.Row { offer as "investment" }
@@ -45,6 +46,7 @@ pub type Change =
   | set_held(name: Name, shares: Shares)
   | set_note(name: Name, note: Note?)
   | set_offer(name: Name, amount: Money)
+  | set_pro_rata(name: Name, has_right: Bool)
   | set_valuation(PositiveMoney)
   | set_pool(Percent)
   | set_size(PositiveMoney?)
@@ -89,6 +91,7 @@ pub fn Terms.changed(self, change: Change) -> Terms {
     :set_held(name, shares) => parties[@position(name)].held = shares
     :set_note(name, note) => parties[@position(name)].note = note
     :set_offer(name, amount) => parties[@position(name)].offer = amount
+    :set_pro_rata(name, has_right) => parties[@position(name)].has_pro_rata = has_right
     :set_valuation(amount) => valuation = amount
     :set_pool(percent) => pool = percent
     :set_size(amount) => size = amount
@@ -112,8 +115,12 @@ pub spec fn Terms.has_unique_names(self) -> Bool {
 // The party that a change is about, if it's about one.
 spec fn Change.subject(self) -> Name? {
   match self {
-    :add(name) | :remove(name) | :set_held(name, _) | :set_note(name, _) | :set_offer(name, _) =>
-      name
+    :add(name)
+      | :remove(name)
+      | :set_held(name, _)
+      | :set_note(name, _)
+      | :set_offer(name, _)
+      | :set_pro_rata(name, _) => name
     :set_valuation(_) | :set_pool(_) | :set_size(_) => none
   }
 }
@@ -133,6 +140,7 @@ spec fn Party.after(self, change: Change) -> Party {
     :set_held(name, held) if name == @name => Party { ..self, held }
     :set_note(name, note) if name == @name => Party { ..self, note }
     :set_offer(name, offer) if name == @name => Party { ..self, offer }
+    :set_pro_rata(name, has_pro_rata) if name == @name => Party { ..self, has_pro_rata }
     else => self
   }
 }
@@ -143,7 +151,8 @@ pub spec fn is_edit(before: Terms, change: Change, after: Terms) -> Bool {
   pool = if change is :set_pool(percent) { percent } else { before.pool }
   size = if change is :set_size(amount) { amount } else { before.size }
   after.valuation == valuation and after.pool == pool and after.size == size and match change {
-    :add(name) => after.parties == before.parties + [Party { name, held: 0, note: none, offer: 0 }]
+    :add(name) => after.parties
+      == before.parties + [Party { name, held: 0, note: none, offer: 0, has_pro_rata: false }]
     :remove(name) => after.parties == before.parties.filter(party => party.name != name)
     else => after.parties == before.parties.map(party => party.after(change))
   }
