@@ -36,9 +36,11 @@ fn share_out(terms: Terms, pro_rata: [Usd?]) -> List<Money> {
   // Offering more than the whole round doesn't win a larger part of it.
   wanted: List<Money> = offers.map(offer => min(offer, size))
   rights: List<Money> = List.filled_by(wanted.size, i => min(wanted[i], pro_rata[i] else 0))
+  reserves: List<Money> = List.filled_by(wanted.size, i => min(wanted[i], terms.parties[i].reserve))
 
   after_rights = brought_up(List.filled(wanted.size, Money(0)), rights, size)
-  brought_up(after_rights, wanted, size)
+  after_reserves = brought_up(after_rights, reserves, size)
+  brought_up(after_reserves, wanted, size)
 }
 
 // One step, which brings each party up to their target. If what's left of the size doesn't cover

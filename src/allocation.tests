@@ -3,7 +3,7 @@ import ./terms { Party }
 
 // These are only a few cents, so that ties and spare cents are common.
 type Cents = Int where 0 <= it <= 20
-data Sample { offer: Cents, shares: Int where 0 <= it <= 9, has_right: Bool }
+data Sample { offer: Cents, shares: Int where 0 <= it <= 9, has_right: Bool, reserve: Cents? }
 
 // Shares the samples out with each of their amounts multiplied by the scale.
 fn expect_same_as_plain(size: Int?, samples: [Sample], scale: Int) {
@@ -12,11 +12,21 @@ fn expect_same_as_plain(size: Int?, samples: [Sample], scale: Int) {
   if stakes.sum() == 0 { return }
 
   bids = samples.map(sample => {
-    Bid { offer: sample.offer * scale, shares: sample.shares, has_right: sample.has_right }
+    Bid {
+      offer: sample.offer * scale,
+      shares: sample.shares,
+      has_right: sample.has_right,
+      reserve: (sample.reserve else 0) * scale,
+    }
   })
 
-  parties =
-    bids.map(bid => Party { name: "p", offer: Usd.units(bid.offer), has_pro_rata: bid.has_right })
+  parties = bids.map(bid => Party {
+    name: "p",
+    offer: Usd.units(bid.offer),
+    has_pro_rata: bid.has_right,
+    reserve: Usd.units(bid.reserve),
+  })
+
   proposed = Terms { valuation: 1, parties, size: size.map(cents => Usd.units(cents)) }
   allocations = allocate(proposed, stakes)
   expect allocations.map(each => each.amount.units) == plain_round.share_out(size, bids)

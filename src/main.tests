@@ -107,6 +107,27 @@ test "an investor can't edit the records, or learn from a refusal who is in them
   })
 }
 
+test "an investor can't set a size, a right or a reserve, whatever name they give" {
+  with_server(() => {
+    open_round()
+    _ = log_in("joe")
+    sender = each("eve", "joe")
+    for command in ["SIZE 5", "SIZE none"] { expect send(sender, command) == "ERR forbidden\n" }
+    for name in ["eve", "ivy", "joe"] {
+      for command in [
+        "PRORATA {name} yes",
+        "PRORATA {name} no",
+        "RESERVE {name} 5",
+        "RESERVE {name} 0",
+      ] {
+        expect send(sender, command) == "ERR forbidden\n"
+      }
+    }
+
+    expect receive("ann") == ""
+  })
+}
+
 test "a founder is told why a change to the records can't be made" {
   with_server(() => {
     _ = log_in("bob")
@@ -286,6 +307,7 @@ test "every kind of change clears everyone's agreement" {
       "REMOVE ivy",
       "SIZE 5",
       "PRORATA eve yes",
+      "RESERVE eve 0.01",
     )
     expect ask("ann", change) == "OK 4"
     expect receive("eve").contains("agreed=0/")
@@ -764,6 +786,77 @@ fn give_a_right() {
   expect investors_field("invested") == ["858490.57", "1849056.60", "792452.83"]
 }
 
+fn reserve_a_place() {
+  _ = receive("eve")
+  expect ask("ann", "RESERVE ivy 2500000") == "OK 12"
+  expect investors_field("invested") == ["732142.86", "2607142.86", "160714.28"]
+  expect row_of("ivy").ends_with(" offered=3500000.00 reserved=2500000.00")
+  expect receive("eve") == """
+    MODEL version=12 valuation=11500000.00 pool=10.00 raised=3500000.00 price=1.000000 size=3500000.00 offered=6000000.00
+    ROW eve shares=2732142 percent=18.2143 held=0 invested=732142.86 bought=732142 agreed=no note=1000000.00 discount=20.00 cap=5000000.00 converted=2000000 by=cap at=0.500000 offered=1000000.00 prorata=700000.00
+    TOTAL shares=14999998 held=8000000 issued=5499998 pool=1500000 agreed=0/4
+    END
+
+    """
+}
+
+fn reserve_and_offer_too_much() {
+  expect ask("ann", "RESERVE joe 1500000") == "OK 13"
+  expect investors_field("invested") == ["700000.00", "1750000.00", "1050000.00"]
+
+  expect ask("ann", "RESERVE joe 0") == "OK 14"
+  expect ask("joe", "INVEST 1000000000000") == "OK 15"
+  expect founders_view().contains(" price=1.000000 size=3500000.00 offered=1000004500000.00\n")
+  expect investors_field("invested") == ["718750.00", "2562500.00", "218750.00"]
+  expect row_of("joe").ends_with(" offered=1000000000000.00")
+}
+
+fn change_nothing_and_restart() {
+  expect ask("ivy", "AGREE 15") == "OK 15"
+  before = founders_view()
+  expect before.contains(" agreed=1/4\n")
+
+  expect ask("ann", "SIZE none") == "ERR oversubscribed"
+  for command in ["SIZE 3500000.00", "PRORATA eve yes", "RESERVE joe 0"] {
+    expect ask("ann", command) == "OK 15"
+  }
+
+  for command in ["SIZE 0", "SIZE 250.000", "PRORATA eve maybe"] {
+    expect ask("ann", command) == "ERR bad_arguments"
+  }
+
+  expect ask("ann", "RESERVE zed 5") == "ERR no_such_party"
+  for command in ["SIZE 5", "PRORATA ivy yes", "RESERVE zed 5"] {
+    expect ask("ivy", command) == "ERR forbidden"
+  }
+
+  expect founders_view() == before
+  send_sigterm()
+  start([])
+  expect founders_view() == before
+  for name in ["ann", "joe"] {
+    close(name)
+    _ = log_in(name)
+  }
+}
+
+fn make_room_and_remove_the_size() {
+  expect ask("joe", "INVEST 0") == "OK 16"
+  expect ask("ann", "SIZE 6000000") == "OK 17"
+  expect founders_view()
+    .contains(" raised=4500000.00 price=0.990000 size=6000000.00 offered=4500000.00\n")
+  expect investors_field("invested") == ["1000000.00", "3500000.00", "0.00"]
+  expect investors_field("bought") == ["1010101", "3535353", "0"]
+  expect investors_field("prorata") == ["1200000.00", "", ""]
+
+  shares = investors_field("shares")
+  expect ask("ann", "SIZE none") == "OK 18"
+  expect investors_field("shares") == shares and row_of("ann").contains(" shares=8000000 ")
+  expect not founders_view().contains("size=") and not founders_view().contains("offered=")
+  expect row_of("eve").ends_with(" at=0.500000 prorata=900000.00")
+  expect row_of("ivy").ends_with(" agreed=no reserved=2500000.00")
+}
+
 test "the example round is sized and shared out, whether it's new or was saved before sizes" {
   with_new_machine(() => {
     if each(false, true) {
@@ -776,6 +869,10 @@ test "the example round is sized and shared out, whether it's new or was saved b
 
     offer_more_than_the_size()
     give_a_right()
+    reserve_a_place()
+    reserve_and_offer_too_much()
+    change_nothing_and_restart()
+    make_room_and_remove_the_size()
   })
 }
 
@@ -790,6 +887,28 @@ test "a spare cent goes to the earliest row, and not to the earliest offer" {
     expect investors_field("invested") == ["33.33", "33.33", "33.34"]
     expect investors_field("bought") == ["33", "33", "33"]
     expect founders_view().contains(" raised=100.00 ")
+  })
+}
+
+test "an investor is sent the same bytes whoever holds a place that's kept from them" {
+  with_server(() => {
+    open_round()
+    _ = log_in("joe")
+    for command in ["ADD joe", "HOLD eve 200", "SIZE 1000"] {
+      expect ask("ann", command).starts_with("OK")
+    }
+
+    for name in ["eve", "ivy"] { expect ask(name, "INVEST 625").starts_with("OK") }
+    expect ask("ann", each("PRORATA eve yes", "RESERVE eve 250", "RESERVE ivy 250")) == "OK 9"
+    _ = receive("joe")
+    expect send("joe", "INVEST 500") == """
+      OK 10
+      MODEL version=10 valuation=8000000.00 pool=0.00 raised=1000.00 price=10000.000000 size=1000.00 offered=1750.00
+      ROW joe shares=0 percent=0.0000 held=0 invested=250.00 bought=0 agreed=no offered=500.00
+      TOTAL shares=800 held=800 issued=0 pool=0 agreed=0/4
+      END
+
+      """
   })
 }
 
@@ -905,6 +1024,7 @@ const crowded_opening: List<Step> = [
   :send_as_ann(:hold(:eve, 400)),
   :send_as_ann(:size(4)),
   :send_as_ann(:pro_rata(:eve, true)),
+  :send_as_ann(:reserve(:ivy, 2)),
   :send(:eve, :invest(2)),
   :send(:ivy, :invest(3)),
   :send(:joe, :invest(2)),

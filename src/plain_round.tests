@@ -23,6 +23,7 @@ pub type Request =
   | pool(Tenths)
   | size(Valuation?)
   | pro_rata(Person, Bool)
+  | reserve(Person, Millions)
   | agree(is_late: Bool)
   | retract
 
@@ -32,6 +33,7 @@ data Party {
   note: Note? = none,
   offer: Int = 0,
   has_right: Bool = false,
+  reserve: Int = 0,
 }
 
 data Terms { valuation: Int = 0, pool: Int = 0, size: Int? = none, parties: List<Party> = [] }
@@ -69,6 +71,7 @@ pub fn PlainRound.line_for(self, request: Request) -> Text {
     :size(none) => "SIZE none"
     :pro_rata(who, true) => "PRORATA {who.name} yes"
     :pro_rata(who, false) => "PRORATA {who.name} no"
+    :reserve(who, amount) => "RESERVE {who.name} {dollars(amount)}"
     :agree(is_late) => "AGREE {if is_late { max(@version - 1, 0) } else { @version }}"
     :retract => "RETRACT"
   }
@@ -118,6 +121,7 @@ fn PlainRound.apply(edit self, sender: Person, request: Request) {
     :pool(tenths) => next.pool = tenths
     :size(amount) => next.size = amount
     :pro_rata(who, has_right) => next.row_of(who).has_right = has_right
+    :reserve(who, amount) => next.row_of(who).reserve = amount
     :agree(true) => fail Refused { word: "wrong_version" }
     :agree(false) => _ = @agreed.push_unique(sender)
     :retract => @agreed.retain(who => who != sender)
@@ -131,7 +135,7 @@ fn PlainRound.apply(edit self, sender: Person, request: Request) {
 // ## Sharing out
 // Amounts here are in cents.
 
-pub data Bid { offer: Int, shares: Int, has_right: Bool }
+pub data Bid { offer: Int, shares: Int, has_right: Bool, reserve: Int }
 
 pub fn pro_rata(limit: Int?, bids: [Bid], bid: Bid) -> Int? {
   if not bid.has_right { return none }
@@ -144,7 +148,7 @@ pub fn share_out(limit: Int?, bids: [Bid]) -> List<Int> {
 
   var given = List.filled(bids.size, 0)
   rights = bids.map(bid => pro_rata(size, bids, bid) else 0)
-  for goals in [rights, bids.map(bid => bid.offer)] {
+  for goals in [rights, bids.map(bid => bid.reserve), bids.map(bid => bid.offer)] {
     left = size - given.sum()
     lacks =
       List.filled_by(bids.size, i => max(min(goals[i], min(bids[i].offer, size)) - given[i], 0))
@@ -227,6 +231,7 @@ pub fn PlainRound.text_for(self, viewer: Person) -> Text {
       offer: in_cents(party.offer),
       shares: party.held + converted[i],
       has_right: party.has_right,
+      reserve: in_cents(party.reserve),
     }
   })
 
@@ -266,6 +271,7 @@ pub fn PlainRound.text_for(self, viewer: Person) -> Text {
 
     if terms.size is not none { text.add(" offered={dollars(party.offer)}") }
     if pro_rata(limit, bids, bids[i]) is some(cents) { text.add(" prorata={fixed(cents, 100, 2)}") }
+    if party.reserve > 0 { text.add(" reserved={dollars(party.reserve)}") }
     text.add("\n")
   }
 

@@ -70,7 +70,7 @@ spec fn proposes_new_terms(view: View, command: Command) -> Bool {
     :set_offer(name, amount) =>
       view.entries is [own] and own.row.party.name == name and own.row.party.offer != amount
     :add(_) | :remove(_) | :set_held(_, _) | :set_note(_, _) => false
-    :set_size(_) | :set_pro_rata(_, _) => false
+    :set_size(_) | :set_pro_rata(_, _) | :set_reserve(_, _) => false
   }
 }
 

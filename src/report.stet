@@ -47,6 +47,7 @@ fn allocation_fields(row: Row, summary: Summary) -> Text {
   var text = ""
   if summary.size is not none { text.add(" offered={row.party.offer}") }
   if row.pro_rata is some(amount) { text.add(" prorata={amount}") }
+  if row.party.reserve > 0 { text.add(" reserved={row.party.reserve}") }
   text
 }
 

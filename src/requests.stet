@@ -28,6 +28,7 @@ pub fn parse_command(line: [u8], sender: Name) -> Command {
     ["SIZE", amount] => :change(:set_size(parse_positive_money(amount)))
     ["PRORATA", name, "yes"] => :change(:set_pro_rata(parse_name(name), true))
     ["PRORATA", name, "no"] => :change(:set_pro_rata(parse_name(name), false))
+    ["RESERVE", name, amount] => :change(:set_reserve(parse_name(name), parse_money(amount)))
     ["AGREE", version] => :agree(parse_number(version))
     ["RETRACT"] => :retract
     [word, ..] if is_command(word) => fail Refusal.bad_arguments
@@ -37,7 +38,7 @@ pub fn parse_command(line: [u8], sender: Name) -> Command {
 
 fn is_command(word: Str) -> Bool {
   word is "START" | "ADD" | "REMOVE" | "HOLD" | "NOTE" | "INVEST" | "VALUATION" | "POOL" | "AGREE"
-    | "RETRACT" | "SIZE" | "PRORATA"
+    | "RETRACT" | "SIZE" | "PRORATA" | "RESERVE"
 }
 
 fn parse_name(word: Str) -> Name { Name.of(word) else fail Refusal.bad_arguments }
@@ -121,6 +122,7 @@ spec fn has_amounts_as_written(command: Command, words: [List<u8>]) -> Bool {
     :change(:set_pool(percent)) => says(words, 1, percent.units)
     :change(:set_size(some(amount))) => says(words, 1, amount.units)
     :change(:set_size(none)) => words.get(1) == "none"
+    :change(:set_reserve(_, amount)) => says(words, 2, amount.units)
     :change(:set_note(_, some(note))) => says(words, 2, note.amount.units)
       and says(words, 3, note.discount.units)
       and if note.cap is some(cap) { says(words, 4, cap.units) } else { words.get(4) == "none" }

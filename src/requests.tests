@@ -48,6 +48,10 @@ test "an argument that's missing, extra, malformed or out of range is refused" {
     "PRORATA eve",
     "PRORATA eve maybe",
     "PRORATA Eve yes",
+    "RESERVE 5",
+    "RESERVE eve none",
+    "RESERVE eve 250.000",
+    "RESERVE eve 1000000000000.01",
     "AGREE",
     "AGREE 99999999999999999999",
     "RETRACT 3",

@@ -40,7 +40,7 @@ pub spec fn Round.agreed_count(self) -> Int {
 pub spec fn Round.is_solved(self) -> Bool { @solved.is_solution() }
 
 pub spec fn Round.is_first(self, name: Name, valuation: PositiveMoney, held: Shares) -> Bool {
-  founder = Party { name, held, note: none, offer: 0, has_pro_rata: false }
+  founder = Party { name, held, note: none, offer: 0, has_pro_rata: false, reserve: 0 }
   @solved.terms == Terms { valuation, pool: 0, parties: [founder], size: none }
     and @version == 1
     and @agreed.size == 0
@@ -69,7 +69,7 @@ pub fn start(caller: Caller, valuation: PositiveMoney, held: Shares) -> Round {
 fn Round.allows(self, caller: Caller, change: Change) -> Bool {
   match change {
     :add(_) | :remove(_) | :set_held(_, _) | :set_note(_, _) => caller.role is :founder
-    :set_size(_) | :set_pro_rata(_, _) => caller.role is :founder
+    :set_size(_) | :set_pro_rata(_, _) | :set_reserve(_, _) => caller.role is :founder
     :set_offer(name, _) => name == caller.name and @solved.terms.has_party(name)
     :set_valuation(_) | :set_pool(_) => @admits(caller)
   }
@@ -91,7 +91,7 @@ spec fn only_invested(name: Name, before: [Party], after: [Party]) -> Bool {
 pub spec fn is_permitted(caller: Caller, has_row: Bool, change: Change) -> Bool {
   match change {
     :add(_) | :remove(_) | :set_held(_, _) | :set_note(_, _) => caller.role is :founder
-    :set_size(_) | :set_pro_rata(_, _) => caller.role is :founder
+    :set_size(_) | :set_pro_rata(_, _) | :set_reserve(_, _) => caller.role is :founder
     :set_valuation(_) | :set_pool(_) => caller.role is :founder or has_row
     :set_offer(name, _) => has_row and name == caller.name
   }

@@ -29,6 +29,7 @@ pub data Party {
   note: Note? = none,
   offer: Money = 0,  // The new money that they're willing to put in.
   has_pro_rata: Bool = false,
+  reserve: Money = 0,  // How much of the round is kept for them.
 }
 
 pub Party is store.Row { offer as "investment" }
@@ -47,6 +48,7 @@ pub type Change =
   | set_note(name: Name, note: Note?)
   | set_offer(name: Name, amount: Money)
   | set_pro_rata(name: Name, has_right: Bool)
+  | set_reserve(name: Name, amount: Money)
   | set_valuation(PositiveMoney)
   | set_pool(Percent)
   | set_size(PositiveMoney?)
@@ -92,6 +94,7 @@ pub fn Terms.changed(self, change: Change) -> Terms {
     :set_note(name, note) => parties[@position(name)].note = note
     :set_offer(name, amount) => parties[@position(name)].offer = amount
     :set_pro_rata(name, has_right) => parties[@position(name)].has_pro_rata = has_right
+    :set_reserve(name, amount) => parties[@position(name)].reserve = amount
     :set_valuation(amount) => valuation = amount
     :set_pool(percent) => pool = percent
     :set_size(amount) => size = amount
@@ -120,7 +123,8 @@ spec fn Change.subject(self) -> Name? {
       | :set_held(name, _)
       | :set_note(name, _)
       | :set_offer(name, _)
-      | :set_pro_rata(name, _) => name
+      | :set_pro_rata(name, _)
+      | :set_reserve(name, _) => name
     :set_valuation(_) | :set_pool(_) | :set_size(_) => none
   }
 }
@@ -141,6 +145,7 @@ spec fn Party.after(self, change: Change) -> Party {
     :set_note(name, note) if name == @name => Party { ..self, note }
     :set_offer(name, offer) if name == @name => Party { ..self, offer }
     :set_pro_rata(name, has_pro_rata) if name == @name => Party { ..self, has_pro_rata }
+    :set_reserve(name, reserve) if name == @name => Party { ..self, reserve }
     else => self
   }
 }
@@ -152,7 +157,8 @@ pub spec fn is_edit(before: Terms, change: Change, after: Terms) -> Bool {
   size = if change is :set_size(amount) { amount } else { before.size }
   after.valuation == valuation and after.pool == pool and after.size == size and match change {
     :add(name) => after.parties
-      == before.parties + [Party { name, held: 0, note: none, offer: 0, has_pro_rata: false }]
+      == before.parties
+        + [Party { name, held: 0, note: none, offer: 0, has_pro_rata: false, reserve: 0 }]
     :remove(name) => after.parties == before.parties.filter(party => party.name != name)
     else => after.parties == before.parties.map(party => party.after(change))
   }

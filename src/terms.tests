@@ -11,7 +11,10 @@ test "a round can have 500 parties, and no more until one is removed" {
 }
 
 test "a party who is removed and added again starts with nothing" {
-  before = terms_with(2).changed(:set_offer("p0", 5))
+  before = terms_with(2)
+    .changed(:set_offer("p0", 5))
+    .changed(:set_pro_rata("p0", true))
+    .changed(:set_reserve("p0", 3))
   after = before.changed(:remove("p0")).changed(:add("p0"))
   expect after.parties == [Party { name: "p1", held: 1 }, Party { name: "p0" }]
 }
