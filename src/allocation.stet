@@ -1,4 +1,7 @@
 // Shares a round out among the offers. README.md has the rule, with an example.
+import ./allocation_rules {
+  are_pro_rata_amounts, do_rights_fit, follows_the_steps, is_harmless, is_step,
+}
 import ./terms { Money, PositiveMoney, Shares, Terms, Usd }
 
 pub data Allocation {
@@ -8,26 +11,48 @@ pub data Allocation {
 
 // A party's stake is their held and converted shares. Both lists are in the order of the rows.
 pub fn allocate(terms: Terms, stakes: [Shares]) -> List<Allocation> {
-  require stakes.size == terms.parties.size, stakes.sum() > 0
+  proved require stakes.size == terms.parties.size, stakes.sum() > 0
+
+  claim never panics
+  claim terminates
+  claim is_allocated(terms, stakes, result)
 
   pro_rata = pro_rata_amounts(terms, stakes)
   amounts = share_out(terms, pro_rata)
-  List.filled_by(amounts.size, i => Allocation { amount: amounts[i], pro_rata: pro_rata[i] })
+  proof allocation_rules.steps_do_no_harm(terms, pro_rata, amounts)
+  allocations =
+    List.filled_by(amounts.size, i => Allocation { amount: amounts[i], pro_rata: pro_rata[i] })
+  prove allocations.map(each => each.amount) == amounts
+  prove allocations.map(each => each.pro_rata) == pro_rata
+  allocations
 }
 
 fn pro_rata_amounts(terms: Terms, stakes: [Shares]) -> List<Usd?> {
-  require stakes.size == terms.parties.size, stakes.sum() > 0
+  proved require stakes.size == terms.parties.size, stakes.sum() > 0
+
+  claim never panics
+  claim terminates
+  claim are_pro_rata_amounts(terms, stakes, result)
+  claim do_rights_fit(terms, result)
 
   round = if terms.size is some(size) { Usd(size) } else { terms.raised() }
   all_stakes = stakes.sum()
-  List.filled_by(stakes.size, i => {
+  amounts: List<Usd?> = List.filled_by(stakes.size, i => {
     if not terms.parties[i].has_pro_rata { return none }
     round.mul_div(stakes[i], all_stakes, :down) else panic("a stake is part of all the stakes")
   })
+
+  proof allocation_rules.parts_fit_in_whole(amounts, stakes, round.units, all_stakes)
+  amounts
 }
 
 fn share_out(terms: Terms, pro_rata: [Usd?]) -> List<Money> {
-  require pro_rata.size == terms.parties.size
+  proved require pro_rata.size == terms.parties.size, do_rights_fit(terms, pro_rata)
+
+  claim never panics
+  claim terminates
+  claim result.size == terms.parties.size
+  claim follows_the_steps(terms, pro_rata, result)
 
   offers = terms.parties.map(party => party.offer)
   size = terms.size else return offers
@@ -38,20 +63,66 @@ fn share_out(terms: Terms, pro_rata: [Usd?]) -> List<Money> {
   rights: List<Money> = List.filled_by(wanted.size, i => min(wanted[i], pro_rata[i] else 0))
   reserves: List<Money> = List.filled_by(wanted.size, i => min(wanted[i], terms.parties[i].reserve))
 
+  spec rows = range_list(0, wanted.size)
+  spec first = allocation_rules.goals(terms, size.units, pro_rata).0
+  spec second = allocation_rules.goals(terms, size.units, pro_rata).1
+  spec third = allocation_rules.goals(terms, size.units, pro_rata).2
+  proof allocation_rules.size_covers_step_one_and_runs_out(terms, size.units, pro_rata)
+  prove rights.map(amount => amount.units) == first
+  prove rights.sum().units <= size.units
   after_rights = brought_up(List.filled(wanted.size, Money(0)), rights, size)
+  prove after_rights == rights
+  prove after_rights.map(amount => amount.units) == first
+  prove rows.map(i => max(after_rights[i].units, reserves[i].units)) == second
   after_reserves = brought_up(after_rights, reserves, size)
-  brought_up(after_reserves, wanted, size)
+  prove is_step(first, second, size.units, after_reserves)
+  prove rows.map(i => max(after_reserves[i].units, wanted[i].units)) == third
+  after_offers = brought_up(after_reserves, wanted, size)
+  prove is_step(after_reserves.map(amount => amount.units), third, size.units, after_offers)
+  prove if second.sum() > size.units { after_offers == after_reserves } by {
+    allocation_rules.nothing_left_adds_nothing(after_reserves, after_offers)
+  }
+
+  prove if second.sum() <= size.units { after_reserves.map(amount => amount.units) == second }
+  after_offers
 }
 
 // One step, which brings each party up to their target. If what's left of the size doesn't cover
 // that, it's split by what each of them lacks.
 fn brought_up(given: [Money], targets: [Money], size: PositiveMoney) -> List<Money> {
-  require given.size == targets.size
+  proved require given.size == targets.size <= 500, given.sum() <= size
 
-  raised: List<Money> = List.filled_by(given.size, i => max(given[i], targets[i]))
-  if raised.sum() <= size { return raised }
+  spec from = given.map(amount => amount.units)
+  spec to = range_list(0, given.size).map(i => max(given[i].units, targets[i].units))
 
-  lacking = List.filled_by(given.size, i => (raised[i] - given[i]).units)
+  claim never panics
+  claim terminates
+  claim is_step(from, to, size.units, result)
+
+  in_full: List<Money> = List.filled_by(given.size, i => max(given[i], targets[i]))
+  if in_full.sum() <= size { return in_full }
+
+  lacking = List.filled_by(given.size, i => (in_full[i] - given[i]).units)
+  prove lacking.sum() == to.sum() - from.sum()
   parts = (size - given.sum()).split_by_weights(lacking) else panic("someone lacks something")
+  spec left = size.units - from.sum()
+  spec total = lacking.sum()
+  prove (size - given.sum()).units == left
+  prove every i in 0..given.size { -total < parts[i].units * total - left * lacking[i] < total }
+  prove every i in 0..given.size { 0 <= parts[i].units <= lacking[i] } by {
+    allocation_rules.part_is_no_more_than_lacked(parts[i].units, left, lacking[i], total)
+  }
+
+  prove every i in 0..given.size { lacking[i] == to[i] - from[i] }
   List.filled_by(given.size, i => given[i] + parts[i])
+}
+
+// ## Definitions for claims
+
+pub spec fn is_allocated(terms: Terms, stakes: [Int], allocations: [Allocation]) -> Bool {
+  pro_rata = allocations.map(each => each.pro_rata)
+  amounts = allocations.map(each => each.amount)
+  are_pro_rata_amounts(terms, stakes, pro_rata)
+    and follows_the_steps(terms, pro_rata, amounts)
+    and is_harmless(terms, pro_rata, amounts)
 }

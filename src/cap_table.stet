@@ -14,7 +14,7 @@ import server/store
 import ./allocation { Allocation }
 import ./formulas {
   at_round_price, capitalization_of, converted_for, denominator_of, do_notes_take_everything,
-  is_consistent, lower_valuation, numerator_of, obstacle_to, owned_by, value_without_pool,
+  is_consistent, lower_valuation, numerator_of, obstacle_to, stakes_of, value_without_pool,
 }
 import ./refusal { Refusal }
 import ./solver_proofs
@@ -81,9 +81,14 @@ spec fn is_priced(row: Row, value: Int, capitalization: Int) -> Bool {
 }
 
 // A row has a conversion if it has a note, which names the cheaper basis and shows its price.
-spec fn is_explained(row: Row, value: Int, capitalization: Int) -> Bool {
-  note = row.party.note else return row.conversion is none
-  Conversion { shares, basis, price } = row.conversion else return false
+spec fn is_explained(
+  party: Party,
+  conversion: Conversion?,
+  value: Int,
+  capitalization: Int,
+) -> Bool {
+  note = party.note else return conversion is none
+  Conversion { shares, basis, price } = conversion else return false
   match basis {
     :cap => formulas.is_cap_cheaper(note, value)
       and shares == formulas.at_cap(note, capitalization)
@@ -112,9 +117,14 @@ pub spec fn CapTable.is_solution(self) -> Bool {
     // The pool is at least its percentage of the total, and wouldn't be with one share fewer.
     and @pool * 10_000 >= @terms.pool.units * @total
     and (@pool - 1) * 10_000 < @terms.pool.units * (@total - 1)
+    and allocation.is_allocated(
+      @terms,
+      @rows.map(row => row.party.held + row.converted()),
+      @rows.map(row => Allocation { amount: row.allocation(), pro_rata: row.pro_rata }),
+    )
     and every row in @rows {
       is_priced(row, value, @capitalization)
-        and is_explained(row, value, @capitalization)
+        and is_explained(row.party, row.conversion, value, @capitalization)
         and is_no_worse_for_being_early(row, value, @capitalization)
     }
 }
@@ -131,31 +141,53 @@ pub fn solve(terms: Terms) -> CapTable {
   valuation = round_valuation(terms)
   capitalization = solve_capitalization(terms.parties, valuation)
 
+  spec exact_stakes = stakes_of(terms.parties, value)
+  prove every i, party in terms.parties {
+    party.held + converted_for(party, value, capitalization) == exact_stakes[i] <= capitalization
+  }
+
   // The pro rata amounts depend on the notes' shares, which don't depend on who is allocated what.
   conversions = terms.parties.map(party => conversion_for(party, valuation, capitalization))
   stakes: List<Shares> = List.filled_by(conversions.size, i => {
     terms.parties[i].held + (conversions[i]?.shares else 0)
   })
 
+  prove stakes == exact_stakes
   allocations = allocation.allocate(terms, stakes)
 
-  proof solver_proofs.nobody_owns_more_than_everyone(terms.parties, value, capitalization)
+  spec exact_owned =
+    stakes.sum() + allocations.sum(each => at_round_price(each.amount, value, capitalization))
+  prove exact_owned >= 0
+  prove allocations == allocation.allocate(terms, exact_stakes)
+  prove obstacle_to(terms)
+    == if exact_owned * whole > max_shares * (whole - terms.pool.units) {
+      some(Refusal.too_many_shares)
+    } else {
+      none
+    }
+
+  spec purchases = allocations.map(each => at_round_price(each.amount, value, capitalization))
+  prove every purchase in purchases { 0 <= purchase <= purchases.sum() }
+
   var rows = List<Row>()
   for at, party in terms.parties {
-    Allocation { amount, pro_rata } = allocations[at]
-    proof solver_proofs.round_price_in_fine_units(amount, value, capitalization)
-    bought = shares_for(amount, valuation, capitalization)
-    rows.push(Row {
-      party,
-      conversion: conversions[at],
-      bought,
-      cut: party.offer - amount,
-      pro_rata,
-    })
+    invariant rows.size == at
+    invariant every i, row in rows {
+      row.party == terms.parties[i]
+        and row.conversion == conversions[i]
+        and row.bought == purchases[i]
+        and row.allocation() == allocations[i].amount
+        and row.pro_rata == allocations[i].pro_rata
+    }
+
+    rows.push(row_for(party, conversions[at], allocations[at], valuation, capitalization))
   }
 
-  prove rows.sum(row => row.shares())
-    == terms.parties.sum(party => owned_by(party, value, capitalization))
+  prove rows.map(row => row.party.held + row.converted()) == stakes
+  prove rows.map(row => Allocation { amount: row.allocation(), pro_rata: row.pro_rata })
+    == allocations
+  prove rows.map(row => row.bought) == purchases
+  prove rows.sum(row => row.shares()) == exact_owned
   owned = Shares.of(rows.sum(row => row.shares())) else fail Refusal.too_many_shares
   pool = pool_beside(owned, terms.pool)
   total = Shares.of(owned + pool) else fail Refusal.too_many_shares
@@ -240,11 +272,48 @@ fn conversion_for(
   round: RoundValuation,
   capitalization: PositiveShares,
 ) -> Conversion? {
+  spec value = round / whole
+  spec converted = converted_for(party, value, capitalization)
+
+  claim if converted > max_shares { fails :too_many_shares } else { succeeds }
+  claim if succeeds { (result?.shares else 0) == converted }
+  claim if succeeds { is_explained(party, result, value, capitalization) }
+  claim if succeeds and party.note is some(note) {
+    (result?.shares else 0) >= at_round_price(note.amount, value, capitalization)
+  }
+
   note = try party.note
-  proof solver_proofs.lower_valuation_is_better(note, round / whole, capitalization)
+  proof solver_proofs.lower_valuation_is_better(note, value, capitalization)
   (valuation, basis) = best_valuation(note, round)
   shares = shares_for(note.amount, valuation, capitalization)
   Conversion { shares, basis, price: shown_price(valuation, capitalization) }
+}
+
+fn row_for(
+  party: Party,
+  conversion: Conversion?,
+  allocated: Allocation,
+  round: RoundValuation,
+  capitalization: PositiveShares,
+) -> Row {
+  proved require allocated.amount <= party.offer
+
+  spec exact = at_round_price(allocated.amount, round / whole, capitalization)
+
+  claim if exact > max_shares {
+    fails :too_many_shares
+  } else {
+    succeeds and result.bought == exact
+  }
+
+  proof solver_proofs.round_price_in_fine_units(allocated.amount, round / whole, capitalization)
+  Row {
+    party,
+    conversion,
+    bought: shares_for(allocated.amount, round, capitalization),
+    cut: party.offer - allocated.amount,
+    pro_rata: allocated.pro_rata,
+  }
 }
 
 // The most whole shares that an amount pays for.

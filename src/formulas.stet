@@ -1,13 +1,17 @@
 // The round's arithmetic as a term sheet would put it, for cap_table's claims. None of this runs,
-// and it shares no code with the solver. Money is in cents, and 100% is 10,000.
+// and it shares no code with the solver, except that `obstacle_to` calls `allocate`, which has
+// claims of its own. Money is in cents, and 100% is 10,000.
+import ./allocation
+import ./allocation_rules { raised_by }
 import ./refusal { Refusal }
+import ./solver_proofs
 import ./terms { Money, Note, Party, Terms }
 
 // 10,000 times the pre-money valuation less the pool, which is the pool's percentage of the
 // post-money valuation. The round's price is this value divided by the capitalization.
 pub spec fn value_without_pool(terms: Terms) -> Int {
   pre_money = terms.valuation.units
-  post_money = pre_money + terms.parties.sum(party => party.offer).units
+  post_money = pre_money + raised_by(terms)
   10_000 * pre_money - terms.pool.units * post_money
 }
 
@@ -94,10 +98,22 @@ pub spec fn capitalization_of(parties: [Party], value: Int) -> Int {
   parties.sum(party => party.held) * denominator / (denominator - numerator_of(parties, value))
 }
 
-pub spec fn owned_by(party: Party, value: Int, capitalization: Int) -> Int {
-  party.held
-    + converted_for(party, value, capitalization)
-    + at_round_price(party.offer, value, capitalization)
+// Each party's held and converted shares.
+pub spec fn stakes_of(parties: [Party], value: Int) -> [Int] {
+  require value > 0, not do_notes_take_everything(parties, value)
+
+  claim result.size == parties.size
+  claim every stake in result { 0 <= stake <= capitalization_of(parties, value) }
+  claim if any party in parties { party.held > 0 } { result.sum() > 0 }
+
+  capitalization = capitalization_of(parties, value)
+  proof solver_proofs.solution_is_consistent(
+    parties.sum(party => party.held),
+    parties,
+    value,
+    capitalization,
+  )
+  parties.map(party => party.held + converted_for(party, value, capitalization))
 }
 
 // Why the terms can't be solved, or none if they can.
@@ -109,12 +125,12 @@ pub spec fn obstacle_to(terms: Terms) -> Refusal? {
   // The parties' shares have to fit in the part of a trillion that the pool leaves.
   trillion = 1_000_000_000_000
   capitalization = capitalization_of(terms.parties, value)
-  owned = terms.parties.sum(party => owned_by(party, value, capitalization))
-  if capitalization > trillion or owned * 10_000 > trillion * (10_000 - terms.pool.units) {
-    return :too_many_shares
-  }
+  if capitalization > trillion { return :too_many_shares }
 
-  none
+  stakes = stakes_of(terms.parties, value)
+  allocations = allocation.allocate(terms, stakes)
+  owned = stakes.sum() + allocations.sum(each => at_round_price(each.amount, value, capitalization))
+  if owned * 10_000 > trillion * (10_000 - terms.pool.units) { :too_many_shares } else { none }
 }
 
 // ## The figures that are shown

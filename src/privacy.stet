@@ -15,6 +15,7 @@ spec fn look_alike(a: Round, b: Round, name: Name) -> Bool {
   a.version == b.version
     and x.terms.valuation == y.terms.valuation
     and x.terms.pool == y.terms.pool
+    and x.terms.size == y.terms.size
     and x.price == y.price
     and x.pool == y.pool
     and x.total == y.total
@@ -22,6 +23,7 @@ spec fn look_alike(a: Round, b: Round, name: Name) -> Bool {
     and x.terms.parties.sum(party => party.held) == y.terms.parties.sum(party => party.held)
     and x.terms.parties.sum(party => party.offer.units)
       == y.terms.parties.sum(party => party.offer.units)
+    and x.rows.sum(row => row.allocation().units) == y.rows.sum(row => row.allocation().units)
     and a.agreed_count() == b.agreed_count()
     and a.has_agreed(name) == b.has_agreed(name)
     and any row in x.rows { row.party.name == name and y.rows.has(row) }

@@ -138,8 +138,10 @@ pub fn Round.change(edit self, caller: Caller, change: Change) {
       or any was in before { was.name == party.name and was.offer == party.offer }
   }
 
-  // An investor can't add or remove a party, or touch anyone's shares or note, even their own.
+  // An investor can't add or remove a party, or touch anyone's shares, note, right or reserve, even
+  // their own. Nor can they change the size.
   claim if caller.role is :investor { only_invested(caller.name, before, @solved.terms.parties) }
+  claim if caller.role is :investor { @solved.terms.size == old @solved.terms.size }
 
   // This comes first, so that a refusal doesn't tell an investor who else is in the round.
   if not @allows(caller, change) { fail Refusal.forbidden }

@@ -1,7 +1,7 @@
 // Why the solver's arithmetic meets the formulas. None of this runs.
 import ./formulas {
   at_better_price, at_round_price, converted_by, denominator_of, lower_valuation, note_count,
-  numerator_of, owned_by,
+  numerator_of,
 }
 import ./terms { Money, Note, Party }
 
@@ -108,13 +108,4 @@ pub proof fn oversubscribed_notes_take_everything(
   claim converted_by(parties, value, capitalization) + note_count(parties) >= capitalization
 
   each_note_loses_at_most_a_share(parties, value, capitalization)
-}
-
-// ## The limit on shares
-
-pub proof fn nobody_owns_more_than_everyone(parties: [Party], value: Int, capitalization: Int) {
-  require capitalization >= 0
-
-  spec owned = parties.sum(party => owned_by(party, value, capitalization))
-  claim every party in parties { owned_by(party, value, capitalization) <= owned }
 }
