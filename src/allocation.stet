@@ -1,6 +1,6 @@
 // Shares a round out among the offers. README.md has the rule, with an example.
 import ./allocation_rules {
-  are_pro_rata_amounts, do_rights_fit, follows_the_steps, is_harmless, is_step,
+  are_pro_rata_amounts, do_rights_fit, follows_the_steps, is_brought_up, is_harmless,
 }
 import ./terms { Money, PositiveMoney, Shares, Terms, Usd }
 
@@ -20,11 +20,7 @@ pub fn allocate(terms: Terms, stakes: [Shares]) -> List<Allocation> {
   pro_rata = pro_rata_amounts(terms, stakes)
   amounts = share_out(terms, pro_rata)
   proof allocation_rules.steps_do_no_harm(terms, pro_rata, amounts)
-  allocations =
-    List.filled_by(amounts.size, i => Allocation { amount: amounts[i], pro_rata: pro_rata[i] })
-  prove allocations.map(each => each.amount) == amounts
-  prove allocations.map(each => each.pro_rata) == pro_rata
-  allocations
+  List.filled_by(amounts.size, i => Allocation { amount: amounts[i], pro_rata: pro_rata[i] })
 }
 
 fn pro_rata_amounts(terms: Terms, stakes: [Shares]) -> List<Usd?> {
@@ -35,7 +31,7 @@ fn pro_rata_amounts(terms: Terms, stakes: [Shares]) -> List<Usd?> {
   claim are_pro_rata_amounts(terms, stakes, result)
   claim do_rights_fit(terms, result)
 
-  round = if terms.size is some(size) { Usd(size) } else { terms.raised() }
+  round: Usd = terms.size else terms.raised()
   all_stakes = stakes.sum()
   amounts: List<Usd?> = List.filled_by(stakes.size, i => {
     if not terms.parties[i].has_pro_rata { return none }
@@ -63,27 +59,17 @@ fn share_out(terms: Terms, pro_rata: [Usd?]) -> List<Money> {
   rights: List<Money> = List.filled_by(wanted.size, i => min(wanted[i], pro_rata[i] else 0))
   reserves: List<Money> = List.filled_by(wanted.size, i => min(wanted[i], terms.parties[i].reserve))
 
-  spec rows = range_list(0, wanted.size)
-  spec first = allocation_rules.goals(terms, size.units, pro_rata).0
-  spec second = allocation_rules.goals(terms, size.units, pro_rata).1
-  spec third = allocation_rules.goals(terms, size.units, pro_rata).2
-  proof allocation_rules.size_covers_step_one_and_runs_out(terms, size.units, pro_rata)
-  prove rights.map(amount => amount.units) == first
-  prove rights.sum().units <= size.units
-  after_rights = brought_up(List.filled(wanted.size, Money(0)), rights, size)
-  prove after_rights == rights
-  prove after_rights.map(amount => amount.units) == first
-  prove rows.map(i => max(after_rights[i].units, reserves[i].units)) == second
+  nothing_yet = List.filled(wanted.size, Money(0))
+  after_rights = brought_up(nothing_yet, rights, size)
   after_reserves = brought_up(after_rights, reserves, size)
-  prove is_step(first, second, size.units, after_reserves)
-  prove rows.map(i => max(after_reserves[i].units, wanted[i].units)) == third
   after_offers = brought_up(after_reserves, wanted, size)
-  prove is_step(after_reserves.map(amount => amount.units), third, size.units, after_offers)
-  prove if second.sum() > size.units { after_offers == after_reserves } by {
-    allocation_rules.nothing_left_adds_nothing(after_reserves, after_offers)
-  }
-
-  prove if second.sum() <= size.units { after_reserves.map(amount => amount.units) == second }
+  proof allocation_rules.three_steps_follow_the_rule(
+    terms,
+    size,
+    pro_rata,
+    [rights, reserves, wanted],
+    [nothing_yet, after_rights, after_reserves, after_offers],
+  )
   after_offers
 }
 
@@ -92,28 +78,18 @@ fn share_out(terms: Terms, pro_rata: [Usd?]) -> List<Money> {
 fn brought_up(given: [Money], targets: [Money], size: PositiveMoney) -> List<Money> {
   proved require given.size == targets.size <= 500, given.sum() <= size
 
-  spec from = given.map(amount => amount.units)
-  spec to = range_list(0, given.size).map(i => max(given[i].units, targets[i].units))
-
   claim never panics
   claim terminates
-  claim is_step(from, to, size.units, result)
+  claim is_brought_up(given, targets, size, result)
 
   in_full: List<Money> = List.filled_by(given.size, i => max(given[i], targets[i]))
   if in_full.sum() <= size { return in_full }
 
   lacking = List.filled_by(given.size, i => (in_full[i] - given[i]).units)
-  prove lacking.sum() == to.sum() - from.sum()
   parts = (size - given.sum()).split_by_weights(lacking) else panic("someone lacks something")
-  spec left = size.units - from.sum()
-  spec total = lacking.sum()
-  prove (size - given.sum()).units == left
-  prove every i in 0..given.size { -total < parts[i].units * total - left * lacking[i] < total }
-  prove every i in 0..given.size { 0 <= parts[i].units <= lacking[i] } by {
-    allocation_rules.part_is_no_more_than_lacked(parts[i].units, left, lacking[i], total)
-  }
-
-  prove every i in 0..given.size { lacking[i] == to[i] - from[i] }
+  proof allocation_rules.parts_are_no_more_than_lacked(parts, (size - given.sum()).units, lacking)
+  prove lacking.sum() == in_full.sum().units - given.sum().units
+  prove in_full.map(amount => amount.units) == allocation_rules.higher_of(given, targets)
   List.filled_by(given.size, i => given[i] + parts[i])
 }
 

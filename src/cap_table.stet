@@ -306,7 +306,6 @@ fn row_for(
     succeeds and result.bought == exact
   }
 
-  proof solver_proofs.round_price_in_fine_units(allocated.amount, round / whole, capitalization)
   Row {
     party,
     conversion,

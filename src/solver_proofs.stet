@@ -3,7 +3,7 @@ import ./formulas {
   at_better_price, at_round_price, converted_by, denominator_of, lower_valuation, note_count,
   numerator_of,
 }
-import ./terms { Money, Note, Party }
+import ./terms { Note, Party }
 
 proof fn common_factor_cancels(a: Int, b: Int, factor: Int) {
   require a >= 0, b > 0, factor > 0
@@ -16,12 +16,6 @@ proof fn smaller_divisor_gives_more(a: Int, small: Int, large: Int) {
 }
 
 // ## One party
-
-pub proof fn round_price_in_fine_units(amount: Money, value: Int, capitalization: Int) {
-  require value > 0, capitalization >= 0
-  claim at_round_price(amount, value, capitalization)
-    == amount.units * 100_000_000 * capitalization / (value * 10_000)
-}
 
 pub proof fn lower_valuation_is_better(note: Note, value: Int, capitalization: Int) {
   require value > 0, capitalization >= 0
