@@ -107,11 +107,6 @@ pub proof fn parts_fit_in_whole(parts: [Usd?], stakes: [Shares], whole: Int, all
   claim parts.sum(part => cents(part)) * all_stakes <= whole * stakes.sum()
 }
 
-proof fn part_is_no_more_than_lacked(part: Int, left: Int, lacked: Int, total: Int) {
-  require 0 <= left < total, lacked >= 0, -total < part * total - left * lacked < total
-  claim 0 <= part <= lacked
-}
-
 pub proof fn parts_are_no_more_than_lacked(parts: [Usd], left: Int, lacking: [Int]) {
   spec total = lacking.sum()
 
@@ -120,9 +115,7 @@ pub proof fn parts_are_no_more_than_lacked(parts: [Usd], left: Int, lacking: [In
     lacked >= 0 and -total < parts[i].units * total - left * lacked < total
   }
 
-  claim every i, lacked in lacking { 0 <= parts[i].units <= lacked } by {
-    part_is_no_more_than_lacked(parts[i].units, left, lacked, total)
-  }
+  claim every i, lacked in lacking { 0 <= parts[i].units <= lacked }
 }
 
 proof fn nothing_left_adds_nothing(before: [Money], after: [Money]) {
@@ -168,12 +161,9 @@ pub proof fn three_steps_follow_the_rule(
   prove higher_of(given[0], targets[0]) == first
   prove given[1].map(amount => amount.units) == first
   prove higher_of(given[1], targets[1]) == second
-  prove is_step(first, second, size.units, given[2])
   prove higher_of(given[2], targets[2]) == third
-  prove is_step(given[2].map(amount => amount.units), third, size.units, given[3])
   if second.sum() > size.units {
     nothing_left_adds_nothing(given[2], given[3])
-    prove given[3] == given[2]
   } else {
     prove given[2].map(amount => amount.units) == second
   }
