@@ -1,7 +1,8 @@
 #!/usr/bin/env python3
 """Runs the largest round through the built server, with every party connected at once.
 
-Each of 499 investors has a note and invests. The result is compared with Python's exact fractions.
+Each of 499 investors has a note and invests. Then the round is sized, and they offer far more, with
+rights and reserves. Each result is compared with Python's exact fractions.
 """
 import asyncio
 import os
@@ -11,6 +12,7 @@ from math import ceil, floor
 
 INVESTORS = [f"investor-{i:023}" for i in range(499)]
 VALUATION, POOL, HELD = 10**12, Fraction("12.34") / 100, 10**11
+SIZE = 10**12 - 1
 
 
 def token(name):
@@ -26,18 +28,53 @@ def investment(i):
     return 100_000_000 + 13 * i
 
 
-def expected_shares():
-    """Each investor's shares, and the pool."""
-    post_money = VALUATION + sum(investment(i) for i in range(len(INVESTORS)))
-    value = VALUATION - POOL * post_money
+def large_offer(i):
+    """Some are over the size, and some are under the party's pro rata amount."""
+    return 10**12 if i % 3 == 0 else 1_000_003 * i * i
+
+
+def has_right(i):
+    return i % 4 != 0
+
+
+def reserve(i):
+    return 1_000_000_007 + 11 * i
+
+
+def conversions(raised):
+    """The shares that each investor's note converts into, and the round's price."""
+    value = VALUATION - POOL * (VALUATION + raised)
     fractions = []
     for i in range(len(INVESTORS)):
         amount, discount, cap = map(Fraction, note(i))
         fractions.append(max(amount / (value * (1 - discount / 100)), amount / cap))
 
     capitalization = floor(HELD / (1 - sum(fractions)))
-    price = value / capitalization
-    shares = [floor(f * capitalization) + floor(investment(i) / price) for i, f in enumerate(fractions)]
+    return [floor(f * capitalization) for f in fractions], value / capitalization
+
+
+def shared_out():
+    """Each investor's allocation in the sized round."""
+    everyone, size = range(len(INVESTORS)), 100 * SIZE
+    converted, _ = conversions(SIZE)
+    rights = [size * converted[i] // (HELD + sum(converted)) if has_right(i) else 0 for i in everyone]
+    offers = [min(100 * large_offer(i), size) for i in everyone]
+    given = [0 for _ in everyone]
+    for goals in rights, [100 * reserve(i) for i in everyone], offers:
+        lacks = [max(min(goals[i], offers[i]) - given[i], 0) for i in everyone]
+        covered = min(Fraction(size - sum(given), sum(lacks)), 1)
+        exact = [lack * covered for lack in lacks]
+        spare = int(sum(part % 1 for part in exact))
+        lucky = sorted(everyone, key=lambda i: -(exact[i] % 1))[:spare]
+        given = [given[i] + floor(exact[i]) + (i in lucky) for i in everyone]
+
+    return [Fraction(cents, 100) for cents in given]
+
+
+def expected_shares(allocations):
+    """Each investor's shares, and the pool."""
+    converted, price = conversions(sum(allocations))
+    shares = [count + floor(amount / price) for count, amount in zip(converted, allocations)]
     return shares, ceil((HELD + sum(shares)) * POOL / (1 - POOL))
 
 
@@ -86,18 +123,34 @@ async def negotiate():
     assert await ann.ask("ADD one-more") == "ERR too_many_parties\n"
 
     investors = [await Client().connect(name) for name in INVESTORS]
-    everyone = [ann] + investors
     await asyncio.gather(*(each.run(f"INVEST {investment(i)}") for i, each in enumerate(investors)))
+    await settle(ann, investors, "POOL 12.34", [investment(i) for i in range(len(INVESTORS))])
+
+    await ann.run("SIZE 1")
+    await asyncio.gather(*(each.run(f"INVEST {large_offer(i)}") for i, each in enumerate(investors)))
+    for i, name in enumerate(INVESTORS):
+        await ann.run(f"PRORATA {name} {'yes' if has_right(i) else 'no'}")
+        await ann.run(f"RESERVE {name} {reserve(i)}")
+    await settle(ann, investors, f"SIZE {SIZE}", shared_out())
+
+
+async def settle(ann, investors, last_change, allocations):
+    """Makes the last change, has everyone agree to it, and checks what they were all sent."""
+    everyone = [ann] + investors
+    for each in everyone:
+        each.all_agreed.clear()
 
     began = time.monotonic()
-    version = await ann.run("POOL 12.34")
-    print(f"one change took {1000 * (time.monotonic() - began):.0f} ms")
+    version = await ann.run(last_change)
+    print(f"{last_change} took {1000 * (time.monotonic() - began):.0f} ms")
     await asyncio.gather(*(each.run(f"AGREE {version}") for each in everyone))
     for each in everyone:
         await each.all_agreed.wait()
 
-    shares, pool = expected_shares()
+    shares, pool = expected_shares(allocations)
     summary, *rows, total = ann.model
+    assert [Fraction(row["invested"]) for row in rows] == [0] + allocations
+    assert Fraction(summary["raised"]) == sum(allocations)
     assert [int(row["shares"]) for row in rows] == [HELD] + shares
     assert int(total["pool"]) == pool and int(total["shares"]) == HELD + sum(shares) + pool
     assert {row["by"] for row in rows[1:]} == {"cap", "discount"}
