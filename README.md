@@ -5,11 +5,14 @@ each change the server solves the price, the early backers' conversions and the 
 Founders are sent every row. Each investor is sent their own row and the totals.
 
 **Founders: an investor can work out other people's figures by arithmetic.** The totals are exact
-and live, so when someone invests, every investor in the round sees `raised` go up by just that
-amount. The same goes for the shares that someone holds, and the totals can reveal an early backer's
-amount and cap. An investor can also propose terms that have no answer, and learn from which ones
-are refused what the notes add up to. Only the sender sees a refusal, so you won't know that they
-tried. No names come with these figures, but in a small round it's easy to tell whose they are.
+and live, so when someone makes an offer, every investor in the round sees `raised` go up by just
+that amount. While the round has a size it's `offered` that does, so even an offer that's cut shows
+in full. The same goes for the shares that someone holds, and the totals can reveal an early
+backer's amount and cap. An investor who is cut can tell from their own allocation how much went to
+others' rights and reserves, and one with a right can tell how many shares the notes convert into.
+An investor can also propose terms that have no answer, and learn from which ones are refused what
+the notes add up to. Only the sender sees a refusal, so you won't know that they tried. No names
+come with these figures, but in a small round it's easy to tell whose they are.
 
 ## Running it
 Give each party a random token of 16 to 1,000 bytes, with no white space in it. The round is saved
@@ -50,6 +53,54 @@ Ann is then sent this. Ivy is sent the same without Ann's and Eve's rows, and ca
     TOTAL shares=15000000 held=8000000 issued=5500000 pool=1500000 agreed=0/3
     END
 
+## Sharing out the round
+`INVEST` sets a party's *offer*, and their *allocation* is the part that's taken. A founder may give
+the round a *size*, and it then raises the sum of the offers or the size, whichever is less. An
+offer is never refused for being over the size. Offers are kept, so a party who was cut gets more
+when room opens up.
+
+A founder may also give a party a pro rata right, or reserve part of the round for them. Both can be
+set with no size, and outlast `SIZE none`. Reserves may add up to more than the size. A party's *pro
+rata amount* is the size (or with no size, what's raised) × their held and converted shares ÷
+everyone's held and converted shares, rounded down to a cent.
+
+If there's no size, or the offers fit it, each is taken in full. Otherwise an offer over the size
+counts as the size, and the size is handed out in three steps:
+1. Each party with a right is brought up to their pro rata amount.
+2. Each party with a reserve is brought up to it. What they got in step 1 counts toward it.
+3. Everyone is brought up to their offer.
+
+No step takes a party past their offer, or takes anything back. If what's left doesn't cover a step,
+it's split in proportion to what each party still lacks for that step, rounded down to cents. The
+spare cents go one each to the largest fractions that were dropped, and on a tie to the earlier row.
+
+Say that Ann goes on with the round above, and Joe, a third investor, has a token.
+
+    SIZE 3500000
+    ADD joe
+    PRORATA eve yes
+    RESERVE ivy 2500000
+
+Joe offers $1.5M and Eve $1M, so $6M is offered for $3.5M. Eve has 2,000,000 of the 10,000,000 held
+and converted shares, so step 1 gives her a fifth of the size. Step 2 gives Ivy her reserve. That
+leaves $300,000 for step 3, which is split 300,000 : 1,000,000 : 1,500,000, as they lack.
+
+| Party | Offer | Step 1 | Step 2 | Step 3 | Allocation |
+|-|-:|-:|-:|-:|-:|
+| Eve | 1,000,000 | 700,000 | | 32,142.86 | 732,142.86 |
+| Ivy | 3,500,000 | | 2,500,000 | 107,142.86 | 2,607,142.86 |
+| Joe | 1,500,000 | | | 160,714.28 | 160,714.28 |
+
+A row's `invested` is its allocation, and `raised` is the sum of those. While there's a size, the
+`MODEL` line ends with `size` and `offered`, which is the sum of the offers as they were made. A row
+ends with `offered` while there's a size, `prorata` if the party has the right, and `reserved` if
+they have a reserve. Eve is sent:
+
+    MODEL version=12 valuation=11500000.00 pool=10.00 raised=3500000.00 price=1.000000 size=3500000.00 offered=6000000.00
+    ROW eve shares=2732142 percent=18.2143 held=0 invested=732142.86 bought=732142 agreed=no note=1000000.00 discount=20.00 cap=5000000.00 converted=2000000 by=cap at=0.500000 offered=1000000.00 prorata=700000.00
+    TOTAL shares=14999998 held=8000000 issued=5499998 pool=1500000 agreed=0/4
+    END
+
 ## The protocol
 A request is one line of words. The first is `LOGIN token`, which gets `HELLO name role`. From then
 on the server sends the model whenever the party's view of it changes, or `WAITING` if the round
@@ -64,9 +115,13 @@ notes and new money together. A party may be signed in on 16 connections at once
 | `HOLD name shares` | a founder | Sets the shares that a party had before the round |
 | `NOTE name amount discount cap` | a founder | Sets an early backer's note. The cap may be `none` |
 | `NOTE name none` | a founder | Removes the note |
+| `SIZE amount` | a founder | Sets the most that the round will raise, which is above 0 |
+| `SIZE none` | a founder | Removes the size |
+| `PRORATA name yes`, `PRORATA name no` | a founder | Gives or takes away a pro rata right |
+| `RESERVE name amount` | a founder | Keeps that much of the round for a party. 0 removes the reserve |
 | `VALUATION amount` | a founder, or anyone with a row | Sets the pre-money valuation |
 | `POOL percent` | a founder, or anyone with a row | Sets the staff's part of the final total |
-| `INVEST amount` | anyone with a row | Sets their own new money |
+| `INVEST amount` | anyone with a row | Sets their own offer |
 | `AGREE version`, `RETRACT` | anyone with a row | Gives or takes back their agreement |
 
 Amounts are dollars, up to a trillion, and percentages are under 100. Both are written as one or
@@ -82,27 +137,35 @@ command may have taken effect after all. The server closes the connection after 
 ## How it's solved
 The *capitalization* is the shares already held plus those that the notes convert into.
 
-    round's price = (valuation - pool percentage × (valuation + new money)) / capitalization
+    round's price = (valuation - pool percentage × (valuation + raised)) / capitalization
     note's price  = the lower of (round's price less the discount) and (cap / capitalization)
 
 src/cap_table.stet solves these with exact fractions, and rounds the capitalization and each
-purchase down to whole shares. The pool is rounded up. Prices and percentages are rounded only to be
-shown.
+purchase down to whole shares. Each party buys with their allocation. The pool is rounded up. Prices
+and percentages are rounded only to be shown.
 
 ## What's proved
 **The figures** (src/cap_table.stet, against the definitions in src/formulas.stet)
 - The rows and the pool add up exactly to the total, and so do the totals that an investor sees.
 - Each note gets the whole shares that the better of its discount and its cap pays for, and never
-  fewer than the same money would buy in this round. All new money pays the round's price.
+  fewer than the same money would buy in this round. Every allocation pays the round's price.
 - The capitalization behind those prices is the exact solution rounded down. That's the shares held
   and converted, plus at most one share for each note's rounding.
 - The pool is the smallest that's at least its percentage of the total.
 - `price`, `at` and `percent` are the exact values, rounded to their last place. `by` names the
   cheaper of the discount and the cap.
-- `raised`, `held` and `issued` are the sums over the rows. A row's `agreed` is that party's own,
-  and the total counts the parties who have agreed.
+- `raised`, `offered`, `held` and `issued` are the sums over the rows. A row's `agreed` is that
+  party's own, and the total counts the parties who have agreed.
 - The solver refuses terms just when nobody holds a share, the pool and the notes take the whole
   valuation, or the total or the capitalization would be over a trillion shares.
+
+**Sharing out** (src/allocation.stet, against the definitions in src/allocation_rules.stet)
+- Nobody is allocated more than they offered, and the allocations add up, to the cent, to the offers
+  or the size, whichever is less. That's the amount that the price is solved for.
+- Just the parties with the right have a pro rata amount, and it's the one defined above. Each gets
+  at least that or their offer, whichever is less, whatever others offer or have reserved.
+- The allocations follow the three steps. In a step that isn't covered, each party gets their exact
+  proportion, rounded up or down to a cent. Who gets the spare cents is only tested.
 
 **Amounts and percentages** (src/requests.stet)
 - A line is read as a command only if each amount and percentage in it is spelled as above, and the
@@ -114,8 +177,8 @@ shown.
 - An accepted command makes the edit that it names, and leaves the other rows and terms alone. New
   terms are solved again, under the next version, with nobody's agreement.
 - `AGREE` and `RETRACT` affect only their sender, and `AGREE` only if it names the current version.
-- No change puts another party down for a new amount of money. Among the rows, an investor can
-  change only their own investment.
+- No change sets a new offer for another party. Of the parties' terms, an investor can change only
+  their own offer, and they can't change the size.
 - A name has one row at most, and only someone with a row is counted as agreeing. These two are also
   checked when a saved round is loaded.
 - No saved change drops the round, lowers the version, keeps an agreement across new terms, or
@@ -123,11 +186,13 @@ shown.
 
 **Privacy** (src/privacy.stet, src/access.stet and src/talk.stet)
 - A token signs in only under the name that it has in the list for that role.
-- A founder's view has every row, and an investor's has their own and no other.
+- A founder's view has every row, and an investor's has their own and no other. Offers, allocations,
+  rights and reserves are in the rows, and the rest of a view has only two sums of them, `raised`
+  and `offered`.
 - If two rounds have the same `MODEL` and `TOTAL` figures and the same row for an investor, the text
   of that investor's model is the same. One with no row gets only `WAITING`.
 - An investor's view decides whether their command is accepted, and with what word or version. The
-  one exception is that a new valuation, pool or investment may be refused, and then always as
+  one exception is that a new valuation, pool or offer may be refused, and then always as
   `oversubscribed`. One with no row can tell only whether the round has started.
 - After `HELLO`, a connection makes views and runs commands only for the party who signed in. It
   sends only those views' text, `OK` once the store has confirmed a change, or `ERR` and a fixed
@@ -138,9 +203,9 @@ shown.
 The program's own arithmetic can't overflow, apart from counts.
 
 ### Where the proofs stop
-- The totals and that one refusal can still tell an investor about others' figures. NOTES.md has
-  examples, among its known limits. Nothing covers how long a reply takes.
-- The proofs take Stet's store, listener and big integers on trust.
+- The totals, their own allocation and that one refusal can still tell an investor about others'
+  figures. NOTES.md has examples. Nothing covers how long a reply takes.
+- The proofs take Stet's store, listener, big integers and splitting of an amount on trust.
 - A saved round's figures aren't solved again when it's loaded. That they fit its terms is proved of
   a round that this code made.
 
@@ -149,10 +214,12 @@ The program's own arithmetic can't overflow, apart from counts.
   token, and that every token it starts with does sign in.
 - Which token or command a line is read as, apart from its amounts and percentages.
 - That each figure is written in its own field of the text, that the word after `ERR` is the one for
-  that refusal, and that a party is sent the latest model just when their view changes. One test
-  compares every byte that five parties are sent with a plain version, in src/plain_round.tests.
+  that refusal, and that a party is sent the latest model just when their view changes. Two tests
+  compare every byte that five parties are sent with a plain version, in src/plain_round.tests.
 - Races, slow readers, that nothing is shown before it's on disk, and that a confirmed change
   survives a crash or a bad disk.
 - That a party may have 16 connections and no more, and so can't fill the server.
+- That the spare cents go to the largest fractions, and on a tie to the earlier row.
+- That a round which was saved before there were sizes opens as it was.
 - The formulas themselves, against a spreadsheet-style model, and against exact fractions with 500
   parties connected. At that size a change takes a few milliseconds to solve and save.
