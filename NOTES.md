@@ -1,11 +1,12 @@
 # Notes
 
 ## Open questions about the spec
-- Is it acceptable that an investor who is cut can work out others' rights and reserves? None is
-  sent to them, but their own allocation, the size and `offered` give the sum that steps 1 and 2
-  handed out. So when a founder reserves $2.5M for Ivy, Joe can tell from his own cut that $2.5M was
-  set aside for someone. The rule for sharing out leaves no way to hide that, so README.md warns of
-  it.
+- Should investors be sent more `LAST` lines than they are? The ticket that added the line gives it
+  to every model, but `LAST ivy INVEST 3500000.00` would send Eve another's offer, against rule 5
+  and SPEC.md. So an investor's model has no `LAST` line when the command was about another party's
+  row. It also has none when another investor moved the valuation or the pool, since the name would
+  tell them who else has a row. If investors may know each other's names, that second case could be
+  shown, as could `ADD` and `REMOVE`.
 
 ## Rules that must always hold
 1. The whole shares in the rows and the staff pool add up exactly to the company's total.
@@ -15,9 +16,10 @@
 4. Any change to the terms clears everyone's agreement, and nobody is counted as agreeing to terms
    other than the ones that they named.
 5. No investor is sent another's row, or their offer, allocation, right or reserve. Their model
-   depends only on their own row and the totals. So do their replies, except that a new valuation,
-   pool or offer of theirs may be refused as `oversubscribed`. They get no other word for it, even
-   if the cause is too many shares.
+   depends only on their own row and the totals, and on the last change if they or a founder made it
+   to that row, the valuation, the pool or the size. Their replies depend only on that model, except
+   that a new valuation, pool or offer of theirs may be refused as `oversubscribed`. They get no
+   other word for it, even if the cause is too many shares.
 6. Nobody invests or agrees in my name. No investor changes the shares that I held, my note, my
    right, my reserve or the round's size.
 7. A change that was confirmed isn't lost, and one that was refused changes nothing.
@@ -32,12 +34,18 @@
     offers or the size, whichever is less.
 14. A party with a pro rata right gets at least their offer or their pro rata amount, whichever is
     less, whatever others offer or have reserved.
+15. A `LAST` line gives the command that made that model's version, and the party who really sent
+    it. It never gives an older one.
+16. The `LAST` line changes no figure, version or agreement.
 
 ## Other rules
 - Investors get exact, live totals, with no names. A proposal with no answer is refused to its
   sender alone, and nobody else is told of it.
 - Who may change what is as in README.md's table. A founder can't turn down one party's offer or
-  lock the terms, and nobody is told who moved the valuation.
+  lock the terms.
+- Who is sent a `LAST` line goes by the role that its sender had when they sent the command, and the
+  role that the reader has now. So a founder who comes back as an investor isn't sent their own
+  change to another's row.
 - A line is read before its sender's role is checked. So an investor's `SIZE 0` or `RESERVE Zed 5`
   gets `bad_arguments`, and a well-formed one gets `not_started` until there's a round.
 - A size is only solved for as far as it's offered. So one that's too large for the pool is
@@ -85,6 +93,10 @@
   and gets `oversubscribed` for the second. A refused try leaves no trace, so by working up from
   below she can learn what the notes add up to, with just one visible change. `POOL` and `INVEST`
   can be used in the same way.
+- An investor who is cut can work out others' rights and reserves. None is sent to them, but their
+  own allocation, the size and `offered` give the sum that steps 1 and 2 handed out. So when a
+  founder reserves $2.5M for Ivy, Joe can tell from his own cut that $2.5M was set aside for
+  someone.
 - With no size, one investor can block a pool by offering a trillion dollars. With a size, the same
   offer can block `SIZE none`. They can also keep clearing everyone's agreement. A founder can only
   remove them, which forgets their note.
