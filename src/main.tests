@@ -576,14 +576,17 @@ test "a party who is given a new token finds the round as they left it" {
 // AGREE 6, less the zeros that pad it.
 const unsized_round: [(Str, [u8])] = embed "../test/unsized_round/"
 
-fn start_on_unsized_round() {
-  for (name, contents) in unsized_round { scenarios.write_file("data/{name}", contents) }
+// The same, from the last release without LAST lines.
+const round_without_last: [(Str, [u8])] = embed "../test/round_without_last/"
+
+fn start_on(journal: [(Str, [u8])]) {
+  for (name, contents) in journal { scenarios.write_file("data/{name}", contents) }
   start([])
 }
 
-test "a round that was saved before there were sizes keeps its figures, version and agreements" {
+test "a round that an earlier release saved keeps its figures, version and agreements" {
   with_new_machine(() => {
-    start_on_unsized_round()
+    start_on(each(unsized_round, round_without_last))
     expect log_in("ann") == """
       HELLO ann founder
       MODEL version=6 valuation=11500000.00 pool=10.00 raised=3500000.00 price=1.000000
@@ -860,7 +863,7 @@ fn make_room_and_remove_the_size() {
 test "the example round is sized and shared out, whether it's new or was saved before sizes" {
   with_new_machine(() => {
     if each(false, true) {
-      start_on_unsized_round()
+      start_on(unsized_round)
       for name in ["ann", "ivy"] { _ = log_in(name) }
     } else {
       start([])
