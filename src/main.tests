@@ -47,6 +47,7 @@ test "a founder starts the round, and the other founder is sent it" {
       MODEL version=1 valuation=8000000.00 pool=0.00 raised=0.00 price=80000.000000
       ROW ann shares=100 percent=100.0000 held=100 invested=0.00 bought=0 agreed=no
       TOTAL shares=100 held=100 issued=0 pool=0 agreed=0/1
+      LAST ann START 8000000.00 100
       END
 
       """
@@ -732,9 +733,11 @@ test "whatever fails, a change is saved with its agreements cleared, or not at a
     view = founders_view()
     if view.contains("version=4 valuation=8000000.00 pool=5.00") {
       expect view.contains("agreed=0/3") and reply != "ERR not_saved"
+      expect last_lines(view) == ["LAST ann POOL 5.00"]
     } else {
       expect view.contains("version=3 valuation=8000000.00 pool=0.00")
       expect view.contains("agreed=1/3") and reply != "OK 4"
+      expect last_lines(view) == ["LAST ann ADD ivy"]
     }
   })
 }
@@ -926,6 +929,140 @@ test "offers that race with a size are all kept, and shared out the same in any 
     expect replies.sorted() == ["OK 4", "OK 5", "OK 6"]
     expect row_of("eve").ends_with(" invested=800.00 bought=0 agreed=no offered=3000.00")
     expect row_of("ivy").ends_with(" invested=200.00 bought=0 agreed=no offered=250.00")
+  })
+}
+
+// ## Saying what the last change was
+
+fn last_lines(text: Str) -> List<Text> {
+  text.lines().filter(line => line.starts_with("LAST")).map(line => Text(line))
+}
+
+// What someone is sent if they sign in now, on another connection.
+fn model_of(name: Str) -> Text {
+  greeting = send("visitor", "LOGIN {name}-0123456789abcdef")
+  close("visitor")
+  greeting.cut('\n').1 else panic("a greeting has a line")
+}
+
+fn expect_last(names: [Str], line: Str) {
+  for name in names { expect last_lines(model_of(name)) == [line] }
+}
+
+// Sends a command that makes this version, and expects the sender's new model to have the line.
+fn expect_change(sender: Str, command: Str, version: Int, line: Str) {
+  _ = receive(sender)
+  answer = send(sender, command)
+  expect answer.starts_with("OK {version}\nMODEL version={version} ")
+  expect last_lines(answer) == [line] and answer.ends_with("\n{line}\nEND\n")
+}
+
+// Each of the next functions carries on from the one before.
+fn start_and_set_up() {
+  _ = log_in("ann")
+  expect send("ann", "START 11500000 8000000") == """
+    OK 1
+    MODEL version=1 valuation=11500000.00 pool=0.00 raised=0.00 price=1.437500
+    ROW ann shares=8000000 percent=100.0000 held=8000000 invested=0.00 bought=0 agreed=no
+    TOTAL shares=8000000 held=8000000 issued=0 pool=0 agreed=0/1
+    LAST ann START 11500000.00 8000000
+    END
+
+    """
+
+  expect_change("ann", "ADD eve", 2, "LAST ann ADD eve")
+  expect_change(
+    "ann",
+    "NOTE eve 1000000 20 5000000",
+    3,
+    "LAST ann NOTE eve 1000000.00 20.00 5000000.00",
+  )
+  expect_change("ann", "ADD ivy", 4, "LAST ann ADD ivy")
+  expect_change("ann", "POOL 10", 5, "LAST ann POOL 10.00")
+
+  _ = log_in("ivy")
+  expect ask("ivy", "INVEST 03500000.0") == "OK 6"
+  expect last_lines(receive("ann")) == ["LAST ivy INVEST 3500000.00"]
+}
+
+fn make_no_version_and_restart() {
+  expect ask("ivy", "AGREE 6") == "OK 6"
+  expect ask("ann", "POOL 10.0") == "OK 6"
+  expect ask("ann", "REMOVE zed") == "ERR no_such_party"
+  before = ["ann", "ivy"].map(name => model_of(name))
+  expect before[0].ends_with(" agreed=1/3\nLAST ivy INVEST 3500000.00\nEND\n")
+
+  send_sigterm()
+  start([])
+  expect ["ann", "ivy"].map(name => model_of(name)) == before
+  for name in ["ann", "ivy"] {
+    close(name)
+    _ = log_in(name)
+  }
+}
+
+fn move_the_shared_terms() {
+  expect ask("ivy", "VALUATION 9000000") == "OK 7"
+  expect_last(["ann", "bob"], "LAST ivy VALUATION 9000000.00")
+
+  readers = ["ann", "bob"]
+  expect ask("ann", "VALUATION 12000000") == "OK 8"
+  expect_last(readers, "LAST ann VALUATION 12000000.00")
+  expect ask("ann", "SIZE 3000000") == "OK 9"
+  expect_last(readers, "LAST ann SIZE 3000000.00")
+  expect ask("ann", "SIZE none") == "OK 10"
+  expect_last(readers, "LAST ann SIZE none")
+}
+
+fn edit_rows_without_having_one() {
+  _ = log_in("bob")
+  changes = [
+    ("HOLD ann 07000000", "LAST bob HOLD ann 7000000"),
+    ("NOTE eve 500000 12.5 none", "LAST bob NOTE eve 500000.00 12.50 none"),
+    ("NOTE eve none", "LAST bob NOTE eve none"),
+    ("PRORATA ann yes", "LAST bob PRORATA ann yes"),
+    ("RESERVE ann 0.5", "LAST bob RESERVE ann 0.50"),
+    ("REMOVE eve", "LAST bob REMOVE eve"),
+  ]
+  for at, (command, line) in changes { expect_change("bob", command, 11 + at, line) }
+}
+
+test "a model says who made its version, and by what command" {
+  with_server(() => {
+    start_and_set_up()
+    make_no_version_and_restart()
+    move_the_shared_terms()
+    edit_rows_without_having_one()
+  })
+}
+
+test "a round that an earlier release saved has no LAST line until its next change" {
+  with_new_machine(() => {
+    start_on(each(unsized_round, round_without_last))
+    parties = ["ann", "eve", "ivy"]
+    for name in parties { expect log_in(name).ends_with(" agreed=1/3\nEND\n") }
+    expect ask("ivy", "RETRACT") == "OK 6"
+    for name in parties { expect model_of(name).ends_with(" agreed=0/3\nEND\n") }
+    expect ask("ann", "POOL 12") == "OK 7"
+    expect_last(["ann"], "LAST ann POOL 12.00")
+  })
+}
+
+test "when changes race, each model names the one that made its version" {
+  with_server(() => {
+    open_round()
+    _ = log_in("bob")
+    commands = [("ann", "POOL 5.00"), ("eve", "POOL 6.00"), ("ivy", "VALUATION 9.00")]
+    replies = simulate(only: [], () => tasks.map(commands, ((name, line)) => ask(name, line)))
+
+    models = receive("bob").split_text("END\n").filter(model => not model.is_empty())
+    expect models.last()?.starts_with("MODEL version=6 ") == true
+    for model in models {
+      expect [0, 1, 2].any(i => {
+        model.starts_with("MODEL version={replies[i].trim_prefix("OK ")} ")
+          and last_lines(model) == ["LAST {commands[i].0} {commands[i].1}"]
+      })
+    }
   })
 }
 

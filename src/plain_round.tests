@@ -39,7 +39,12 @@ data Party {
 data Terms { valuation: Int = 0, pool: Int = 0, size: Int? = none, parties: List<Party> = [] }
 
 // The version is 0 until the round starts.
-pub type PlainRound { version: Int = 0, terms: Terms = Terms {}, agreed: List<Person> = [] }
+pub type PlainRound {
+  version: Int = 0,
+  terms: Terms = Terms {},
+  agreed: List<Person> = [],
+  last: (Person, Request)? = none,
+}
 
 pub fn PlainRound.new() -> PlainRound { PlainRound {} }
 
@@ -129,7 +134,7 @@ fn PlainRound.apply(edit self, sender: Person, request: Request) {
 
   if next == @terms { return }
   _ = next.capitalization()
-  self = PlainRound { version: @version + 1, terms: next, agreed: [] }
+  self = PlainRound { version: @version + 1, terms: next, agreed: [], last: (sender, request) }
 }
 
 // ## Sharing out
@@ -277,5 +282,20 @@ pub fn PlainRound.text_for(self, viewer: Person) -> Text {
 
   text
     + "TOTAL shares={total} held={held} issued={issued} pool={pool}"
-    + " agreed={@agreed.size}/{terms.parties.size}\nEND\n"
+    + " agreed={@agreed.size}/{terms.parties.size}\n{@last_line(viewer)}END\n"
+}
+
+fn PlainRound.last_line(self, viewer: Person) -> Text {
+  (sender, request) = @last else return ""
+  if not viewer.is_founder() { return "" }
+
+  // Only percentages are sent without their two places.
+  command = match request {
+    :note(who, note) =>
+      "NOTE {who.name} {dollars(note.amount)} {note.discount * 10}.00 {note.cap_text()}"
+    :pool(tenths) => "POOL {tenths * 10}.00"
+    else => @line_for(request)
+  }
+
+  "LAST {sender.name} {command}\n"
 }

@@ -6,10 +6,15 @@ import ./formulas { obstacle_to }
 import ./refusal { Refusal }
 import ./terms { Change, Name, Party, Percent, PositiveMoney, Shares, Terms, Usd }
 
+// A command that made a version, and who sent it, with the role that they had then.
+pub data LastChange { sender: Caller, action: Action }
+pub type Action = start(valuation: PositiveMoney, held: Shares) | change(Change)
+
 pub type Round {
   pub readonly version: Int,  // Counts from 1, and goes up with each change to the terms.
   solved: CapTable,           // Saved with its terms, so a later release shows the same figures.
   agreed: Set<Name> = Set(),
+  last_change: LastChange? = none,  // This is none if an earlier release made the version.
 }
   // A name has one row at most.
   // allow(slow-guard): it's tested when the round is loaded, which has at most 500 parties.
@@ -61,7 +66,8 @@ pub fn start(caller: Caller, valuation: PositiveMoney, held: Shares) -> Round {
 
   if caller.role is not :founder { fail Refusal.forbidden }
   first = Terms { valuation, parties: [Party { name: caller.name, held }] }
-  Round { version: 1, solved: cap_table.solve(first) }
+  last_change = LastChange { sender: caller, action: :start(valuation, held) }
+  Round { version: 1, solved: cap_table.solve(first), last_change }
 }
 
 // ## Changing the terms
@@ -155,6 +161,7 @@ pub fn Round.change(edit self, caller: Caller, change: Change) {
 
   @version += 1
   @agreed = Set()
+  @last_change = LastChange { sender: caller, action: :change(change) }
 }
 
 // ## Agreeing
@@ -221,7 +228,7 @@ pub data Summary {
 pub data Entry { row: Row, has_agreed: Bool }
 
 // All that one caller is sent.
-pub data View { summary: Summary, entries: List<Entry> }
+pub data View { summary: Summary, entries: List<Entry>, last_change: LastChange? }
 
 // Each field is named, so that a new one has to be defined here before anyone is sent it.
 spec fn Round.is_summed_up_by(self, summary: Summary) -> Bool {
@@ -295,7 +302,7 @@ fn Round.summary(self) -> Summary {
 
 // All that a caller is shown: the summary, with every row for a founder, or an investor's own.
 pub spec fn Round.shows(self, caller: Caller, visible: View?) -> Bool {
-  View { summary, entries } =
+  View { summary, entries, .. } =
     visible else return caller.role is :investor and not @solved.terms.lists(caller.name)
   has_right_rows = match caller.role {
     :founder => entries.map(entry => entry.row) == @solved.rows
@@ -331,5 +338,6 @@ pub fn Round.view_for(self, caller: Caller) -> View? {
   if not @admits(caller) { return none }
   rows = @solved.rows.filter(row => caller.role is :founder or row.party.name == caller.name)
   entries = rows.map(row => Entry { row, has_agreed: @agreed.has(row.party.name) })
-  View { summary: @summary(), entries }
+  last_change = if caller.role is :founder { @last_change } else { none }
+  View { summary: @summary(), entries, last_change }
 }

@@ -1,0 +1,18 @@
+import ./requests
+import ./state { Command }
+
+test "a command's text is read back as that command" (action: Action) {
+  sender = if action is :change(:set_offer(name, _)) { name } else { "ann" }
+  command: Command = match action {
+    :start(valuation, held) => :start(valuation, held)
+    :change(change) => :change(change)
+  }
+
+  expect requests.parse_command(command_text(action), sender) == command
+}
+
+expect command_text(:start(1_000_000_000_000, 1_000_000_000_000))
+  == "START 1000000000000.00 1000000000000"
+
+expect command_text(:change(:set_held("007", 0))) == "HOLD 007 0"
+expect command_text(:change(:set_pool(0.05))) == "POOL 0.05"
