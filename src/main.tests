@@ -153,6 +153,7 @@ test "any party can move the valuation and the pool, and each sets their own inv
       MODEL version=7 valuation=7000000.00 pool=10.00 raised=3000000.00 price=10000.000000
       ROW ivy shares=200 percent=20.0000 held=0 invested=2000000.00 bought=200 agreed=no
       TOTAL shares=1000 held=600 issued=300 pool=100 agreed=0/3
+      LAST ivy INVEST 2000000.00
       END
 
       """
@@ -217,6 +218,7 @@ test "an investor is sent the same bytes for two notes that give the same totals
       MODEL version=5 valuation=20000000.00 pool=0.00 raised=2000000.00 price=2.000000
       ROW ivy shares=1000000 percent=9.0909 held=0 invested=2000000.00 bought=1000000 agreed=no
       TOTAL shares=11000000 held=8000000 issued=3000000 pool=0 agreed=0/3
+      LAST ivy INVEST 2000000.00
       END
 
       """
@@ -778,6 +780,7 @@ fn offer_more_than_the_size() {
     MODEL version=9 valuation=11500000.00 pool=10.00 raised=3500000.00 price=1.000000 size=3500000.00 offered=5000000.00
     ROW joe shares=1050000 percent=7.0000 held=0 invested=1050000.00 bought=1050000 agreed=no offered=1500000.00
     TOTAL shares=15000000 held=8000000 issued=5500000 pool=1500000 agreed=0/4
+    LAST joe INVEST 1500000.00
     END
 
     """
@@ -912,6 +915,7 @@ test "an investor is sent the same bytes whoever holds a place that's kept from 
       MODEL version=10 valuation=8000000.00 pool=0.00 raised=1000.00 price=10000.000000 size=1000.00 offered=1750.00
       ROW joe shares=0 percent=0.0000 held=0 invested=250.00 bought=0 agreed=no offered=500.00
       TOTAL shares=800 held=800 issued=0 pool=0 agreed=0/4
+      LAST joe INVEST 500.00
       END
 
       """
@@ -981,7 +985,15 @@ fn start_and_set_up() {
   expect_change("ann", "POOL 10", 5, "LAST ann POOL 10.00")
 
   _ = log_in("ivy")
-  expect ask("ivy", "INVEST 03500000.0") == "OK 6"
+  expect send("ivy", "INVEST 03500000.0") == """
+    OK 6
+    MODEL version=6 valuation=11500000.00 pool=10.00 raised=3500000.00 price=1.000000
+    ROW ivy shares=3500000 percent=23.3333 held=0 invested=3500000.00 bought=3500000 agreed=no
+    TOTAL shares=15000000 held=8000000 issued=5500000 pool=1500000 agreed=0/3
+    LAST ivy INVEST 3500000.00
+    END
+
+    """
   expect last_lines(receive("ann")) == ["LAST ivy INVEST 3500000.00"]
 }
 
@@ -990,7 +1002,9 @@ fn make_no_version_and_restart() {
   expect ask("ann", "POOL 10.0") == "OK 6"
   expect ask("ann", "REMOVE zed") == "ERR no_such_party"
   before = ["ann", "ivy"].map(name => model_of(name))
-  expect before[0].ends_with(" agreed=1/3\nLAST ivy INVEST 3500000.00\nEND\n")
+  for model in before {
+    expect model.ends_with(" agreed=1/3\nLAST ivy INVEST 3500000.00\nEND\n")
+  }
 
   send_sigterm()
   start([])
@@ -1003,9 +1017,9 @@ fn make_no_version_and_restart() {
 
 fn move_the_shared_terms() {
   expect ask("ivy", "VALUATION 9000000") == "OK 7"
-  expect_last(["ann", "bob"], "LAST ivy VALUATION 9000000.00")
+  expect_last(["ann", "bob", "ivy"], "LAST ivy VALUATION 9000000.00")
 
-  readers = ["ann", "bob"]
+  readers = ["ann", "bob", "eve", "ivy"]
   expect ask("ann", "VALUATION 12000000") == "OK 8"
   expect_last(readers, "LAST ann VALUATION 12000000.00")
   expect ask("ann", "SIZE 3000000") == "OK 9"
@@ -1044,7 +1058,63 @@ test "a round that an earlier release saved has no LAST line until its next chan
     expect ask("ivy", "RETRACT") == "OK 6"
     for name in parties { expect model_of(name).ends_with(" agreed=0/3\nEND\n") }
     expect ask("ann", "POOL 12") == "OK 7"
-    expect_last(["ann"], "LAST ann POOL 12.00")
+    expect_last(parties, "LAST ann POOL 12.00")
+  })
+}
+
+test "an investor is told of a change to their own row, and the others get no LAST line" {
+  with_server(() => {
+    open_round()
+    expect ask("ann", "POOL 5") == "OK 4"  // Ivy is told of this, and mustn't be left with it.
+    (sender, command) = each(
+      ("eve", "INVEST 5.00"),
+      ("ann", "HOLD eve 5"),
+      ("ann", "NOTE eve 5.00 20.00 900.00"),
+      ("ann", "PRORATA eve yes"),
+      ("ann", "RESERVE eve 5.00"),
+    )
+    _ = receive("ivy")
+    expect ask(sender, command) == "OK 5"
+    expect_last(["ann", "eve"], "LAST {sender} {command}")
+    for model in [receive("ivy"), model_of("ivy")] {
+      expect model.starts_with("MODEL version=5 ") and model.ends_with(" agreed=0/3\nEND\n")
+    }
+  })
+}
+
+test "an investor isn't told who else is in the round, or of a founder's own row" {
+  with_server(() => {
+    open_round()
+    (sender, command) = each(
+      ("ann", "ADD joe"),
+      ("ann", "REMOVE eve"),
+      ("eve", "VALUATION 9.00"),
+      ("eve", "POOL 5.00"),
+      ("ann", "INVEST 5.00"),
+      ("ann", "HOLD ann 5"),
+    )
+    expect ask(sender, command) == "OK 4"
+    expect_last(["bob", sender], "LAST {sender} {command}")
+    model = receive("ivy")
+    expect model.starts_with("MODEL version=4 ") and last_lines(model).is_empty()
+  })
+}
+
+test "a founder who comes back as an investor is told of their last change as an investor is" {
+  with_server(() => {
+    open_round()
+    command = each("NOTE eve 5.00 20.00 none", "POOL 5.00")
+    expect ask("ann", command) == "OK 4"
+    before = model_of("ivy")
+    send_sigterm()
+    start([
+      "FOUNDERS=bob:bob-0123456789abcdef",
+      "INVESTORS=ann:ann-0123456789abcdef,ivy:ivy-0123456789abcdef",
+    ])
+
+    expect_last(["bob"], "LAST ann {command}")
+    expect last_lines(model_of("ann")).is_empty() == command.starts_with("NOTE")
+    expect model_of("ivy") == before
   })
 }
 

@@ -287,7 +287,17 @@ pub fn PlainRound.text_for(self, viewer: Person) -> Text {
 
 fn PlainRound.last_line(self, viewer: Person) -> Text {
   (sender, request) = @last else return ""
-  if not viewer.is_founder() { return "" }
+
+  // An investor is told only of their own command, or a founder's that's about nobody else.
+  about: Person? = match request {
+    :start(_, _) | :invest(_) => sender
+    :add(who) | :remove(who) | :hold(who, _) | :note(who, _) | :no_note(who) => who
+    :pro_rata(who, _) | :reserve(who, _) => who
+    else => none
+  }
+
+  is_told = viewer == sender or (sender.is_founder() and (about else viewer) == viewer)
+  if not (viewer.is_founder() or is_told) { return "" }
 
   // Only percentages are sent without their two places.
   command = match request {

@@ -315,6 +315,19 @@ pub spec fn Round.shows(self, caller: Caller, visible: View?) -> Bool {
     and every entry in entries { entry.has_agreed == @agreed.has(entry.row.party.name) }
 }
 
+// An investor isn't told of a change to another's row. Nor are they told of another investor's
+// change to the shared terms, since its sender's name would show who else has a row.
+fn LastChange.is_visible_to(self, reader: Caller) -> Bool {
+  if reader.role is :founder { return true }
+  :change(change) = @action else return @sender.name == reader.name
+  match change {
+    :add(name) | :remove(name) | :set_held(name, _) | :set_note(name, _) => name == reader.name
+    :set_offer(name, _) | :set_pro_rata(name, _) | :set_reserve(name, _) => name == reader.name
+    :set_valuation(_) | :set_pool(_) | :set_size(_) =>
+      @sender.role is :founder or @sender.name == reader.name
+  }
+}
+
 // Returns none if the caller may see nothing.
 pub fn Round.view_for(self, caller: Caller) -> View? {
   claim @shows(caller, result)
@@ -338,6 +351,6 @@ pub fn Round.view_for(self, caller: Caller) -> View? {
   if not @admits(caller) { return none }
   rows = @solved.rows.filter(row => caller.role is :founder or row.party.name == caller.name)
   entries = rows.map(row => Entry { row, has_agreed: @agreed.has(row.party.name) })
-  last_change = if caller.role is :founder { @last_change } else { none }
+  last_change = if @last_change is some(last) and last.is_visible_to(caller) { last } else { none }
   View { summary: @summary(), entries, last_change }
 }
