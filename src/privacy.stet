@@ -5,7 +5,7 @@ import ./refusal { Refusal }
 import ./report
 import ./round { Round, View }
 import ./state { Command, State }
-import ./terms { Name }
+import ./terms { Name, Party }
 
 // ## The model
 
@@ -29,11 +29,13 @@ spec fn look_alike(a: Round, b: Round, name: Name) -> Bool {
     and any row in x.rows { row.party.name == name and y.rows.has(row) }
 }
 
+// The last changes may differ too, unless the investor is told of either.
 pub proof fn text_depends_only_on_own_row_and_totals(a: State, b: State, investor: Caller) {
   require investor.role is :investor
   require a.round is some(first)
     and b.round is some(second)
     and look_alike(first, second, investor.name)
+    and first.change_told_to(investor) == second.change_told_to(investor)
 
   claim a.view_for(investor) == b.view_for(investor)
   claim report.render(a.view_for(investor)) == report.render(b.view_for(investor))
@@ -52,6 +54,33 @@ pub proof fn an_outsider_is_only_sent_waiting(state: State, investor: Caller) {
   require if state.round is some(current) { not current.terms().lists(investor.name) }
 
   claim report.render(state.view_for(investor)) == "WAITING\n"
+}
+
+// The terms of every party but this one.
+spec fn others_in(state: State, name: Name) -> List<Party> {
+  current = state.round else return []
+  current.terms().parties.filter(party => party.name != name)
+}
+
+// If an investor is told of the command that made a version, it left every other party's terms as
+// they were, and its sender is a founder or they themselves.
+pub fn last_line_tells_of_nobody_else(
+  state: State,
+  sender: Caller,
+  command: Command,
+  investor: Caller,
+) -> ProofOnly<Bool> fails nothing {
+  claim result
+
+  var after = copy state
+  version = after.run(sender, command) catch _ { return proof_only(true) }
+  if investor.role is :founder or state.round?.version == version { return proof_only(true) }
+  last = after.view_for(investor)?.last_change else return proof_only(true)
+  proof_only(
+    last.sender == sender
+      and (sender.role is :founder or sender.name == investor.name)
+      and others_in(after, investor.name) == others_in(state, investor.name)
+  )
 }
 
 // ## The replies

@@ -38,18 +38,22 @@ pub spec fn Round.terms(self) -> Terms { @solved.terms }
 
 pub spec fn Round.has_agreed(self, name: Name) -> Bool { @agreed.has(name) }
 
+pub spec fn Round.made_by(self) -> LastChange? { @last_change }
+
 pub spec fn Round.agreed_count(self) -> Int {
   @solved.terms.parties.count(party => @agreed.has(party.name))
 }
 
 pub spec fn Round.is_solved(self) -> Bool { @solved.is_solution() }
 
-pub spec fn Round.is_first(self, name: Name, valuation: PositiveMoney, held: Shares) -> Bool {
+pub spec fn Round.is_first(self, caller: Caller, valuation: PositiveMoney, held: Shares) -> Bool {
+  name = caller.name
   founder = Party { name, held, note: none, offer: 0, has_pro_rata: false, reserve: 0 }
   @solved.terms == Terms { valuation, pool: 0, parties: [founder], size: none }
     and @version == 1
     and @agreed.size == 0
     and @is_solved()
+    and @last_change == LastChange { sender: caller, action: :start(valuation, held) }
 }
 
 // Begins a round whose only party is the founder who calls.
@@ -62,7 +66,7 @@ pub fn start(caller: Caller, valuation: PositiveMoney, held: Shares) -> Round {
     succeeds
   }
 
-  claim if succeeds { result.is_first(caller.name, valuation, held) }
+  claim if succeeds { result.is_first(caller, valuation, held) }
 
   if caller.role is not :founder { fail Refusal.forbidden }
   first = Terms { valuation, parties: [Party { name: caller.name, held }] }
@@ -116,13 +120,16 @@ pub spec fn Round.objection(self, caller: Caller, change: Change) -> Refusal? {
 }
 
 // The change made its edit. Unless that left the terms as they were, they're solved again under the
-// next version, which nobody has agreed to.
-pub spec fn Round.is_after_change(self, before: Round, change: Change) -> Bool {
+// next version, which nobody has agreed to, and it's recorded as the caller's.
+pub spec fn Round.is_after_change(self, before: Round, caller: Caller, change: Change) -> Bool {
   terms.is_edit(before.solved.terms, change, @solved.terms)
     and if @solved.terms == before.solved.terms {
       identical(self, before)
     } else {
-      @is_solved() and @version == before.version + 1 and @agreed.size == 0
+      @is_solved()
+        and @version == before.version + 1
+        and @agreed.size == 0
+        and @last_change == LastChange { sender: caller, action: :change(change) }
     }
 }
 
@@ -130,7 +137,7 @@ pub fn Round.change(edit self, caller: Caller, change: Change) {
   spec before = old @solved.terms.parties
 
   claim if (old self).objection(caller, change) is some(reason) { fails reason } else { succeeds }
-  claim if succeeds { @is_after_change(old self, change) }
+  claim if succeeds { @is_after_change(old self, caller, change) }
   claim if fails { identical(self, old self) }
   claim if succeeds { @solved.terms == (old @solved.terms).changed(change) }
   claim every name: Name {
@@ -168,9 +175,12 @@ pub fn Round.change(edit self, caller: Caller, change: Change) {
 
 // One party's agreement is given or taken back, and nothing else has changed.
 pub spec fn Round.is_after_answer(self, before: Round, party: Name, agrees: Bool) -> Bool {
-  @solved == before.solved and @version == before.version and every name: Name {
-    @agreed.has(name) == if name == party { agrees } else { before.agreed.has(name) }
-  }
+  @solved == before.solved
+    and @version == before.version
+    and @last_change == before.last_change
+    and every name: Name {
+      @agreed.has(name) == if name == party { agrees } else { before.agreed.has(name) }
+    }
 }
 
 // The caller names the version that they saw, since a change may be on its way to them.
@@ -184,7 +194,7 @@ pub fn Round.agree(edit self, caller: Caller, version: Int) {
   }
 
   claim if fails { identical(self, old self) }
-  claim @solved == old @solved and @version == old @version
+  claim @solved == old @solved and @version == old @version and @last_change == old @last_change
   claim every name: Name {
     @agreed.has(name) == ((old @agreed).has(name) or (succeeds and name == caller.name))
   }
@@ -197,7 +207,7 @@ pub fn Round.agree(edit self, caller: Caller, version: Int) {
 pub fn Round.retract(edit self, caller: Caller) {
   claim if @solved.terms.lists(caller.name) { succeeds } else { fails :forbidden }
   claim if fails { identical(self, old self) }
-  claim @solved == old @solved and @version == old @version
+  claim @solved == old @solved and @version == old @version and @last_change == old @last_change
   claim every name: Name {
     @agreed.has(name) == ((old @agreed).has(name) and not (succeeds and name == caller.name))
   }
@@ -300,9 +310,25 @@ fn Round.summary(self) -> Summary {
   }
 }
 
-// All that a caller is shown: the summary, with every row for a founder, or an investor's own.
+// README.md's rule for who is sent the LAST line. It shares no code with `is_visible_to`.
+pub spec fn Round.change_told_to(self, reader: Caller) -> LastChange? {
+  last = try @last_change
+  is_told = reader.role is :founder or match last.action {
+    :start(_, _) => last.sender.name == reader.name
+    :change(change) => if change.subject() is some(name) {
+      name == reader.name
+    } else {
+      last.sender.role is :founder or last.sender.name == reader.name
+    }
+  }
+
+  if is_told { last } else { none }
+}
+
+// All that a caller is shown: the summary, every row for a founder or an investor's own, and the
+// last change if they're told of it.
 pub spec fn Round.shows(self, caller: Caller, visible: View?) -> Bool {
-  View { summary, entries, .. } =
+  View { summary, entries, last_change } =
     visible else return caller.role is :investor and not @solved.terms.lists(caller.name)
   has_right_rows = match caller.role {
     :founder => entries.map(entry => entry.row) == @solved.rows
@@ -312,6 +338,7 @@ pub spec fn Round.shows(self, caller: Caller, visible: View?) -> Bool {
 
   has_right_rows
     and @is_summed_up_by(summary)
+    and last_change == @change_told_to(caller)
     and every entry in entries { entry.has_agreed == @agreed.has(entry.row.party.name) }
 }
 

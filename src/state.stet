@@ -65,8 +65,8 @@ pub spec fn State.objection(self, caller: Caller, command: Command) -> Refusal? 
 
 spec fn is_outcome(before: Round?, caller: Caller, command: Command, now: Round) -> Bool {
   match command {
-    :start(valuation, held) => before is none and now.is_first(caller.name, valuation, held)
-    :change(change) => before is some(was) and now.is_after_change(was, change)
+    :start(valuation, held) => before is none and now.is_first(caller, valuation, held)
+    :change(change) => before is some(was) and now.is_after_change(was, caller, change)
     :agree(_) => before is some(was) and now.is_after_answer(was, caller.name, true)
     :retract => before is some(was) and now.is_after_answer(was, caller.name, false)
   }

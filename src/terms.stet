@@ -116,7 +116,7 @@ pub spec fn Terms.has_unique_names(self) -> Bool {
 }
 
 // The party that a change is about, if it's about one.
-spec fn Change.subject(self) -> Name? {
+pub spec fn Change.subject(self) -> Name? {
   match self {
     :add(name)
       | :remove(name)
