@@ -79,7 +79,10 @@ def expected_shares(allocations):
 
 
 class Client:
-    """Reads all that it's sent, and keeps the latest model as a list of each line's fields."""
+    """Reads all that it's sent, and keeps the latest model as a list of each line's fields.
+
+    `last` is that model's LAST line, or None.
+    """
 
     async def connect(self, name):
         self.name, self.model, self.replies = name, [], asyncio.Queue()
@@ -90,7 +93,7 @@ class Client:
         return self
 
     async def listen(self):
-        lines = []
+        lines, last = [], None
         while line := (await self.reader.readline()).decode():
             if line.startswith(("HELLO", "OK", "ERR")):
                 self.replies.put_nowait(line)
@@ -98,11 +101,17 @@ class Client:
                 lines.append(line)
                 if line.startswith("ROW") and self.name != "ann":
                     assert line.split()[1] == self.name, f"{self.name} was sent {line}"
+            elif line.startswith("LAST"):
+                last = line.rstrip()
+                if self.name != "ann":
+                    names = {word for word in line.split() if word.startswith("investor-")}
+                    assert names <= {self.name}, f"{self.name} was sent {line}"
             elif line == "END\n":
                 if lines[-1].endswith("agreed=500/500\n"):
                     self.model = [dict(w.split("=") for w in each.split() if "=" in w) for each in lines]
+                    self.last = last
                     self.all_agreed.set()
-                lines = []
+                lines, last = [], None
 
     async def ask(self, command):
         self.writer.write(f"{command}\n".encode())
@@ -131,7 +140,7 @@ async def negotiate():
     for i, name in enumerate(INVESTORS):
         await ann.run(f"PRORATA {name} {'yes' if has_right(i) else 'no'}")
         await ann.run(f"RESERVE {name} {reserve(i)}")
-    await settle(ann, investors, f"SIZE {SIZE}", shared_out())
+    await settle(ann, investors, f"SIZE {SIZE}.00", shared_out())
 
 
 async def settle(ann, investors, last_change, allocations):
@@ -156,6 +165,7 @@ async def settle(ann, investors, last_change, allocations):
     assert {row["by"] for row in rows[1:]} == {"cap", "discount"}
     for row, each in zip(rows[1:], investors):
         assert each.model == [summary, row, total]
+    assert {each.last for each in everyone} == {f"LAST ann {last_change}"}
 
 
 async def main():
