@@ -51,6 +51,7 @@ Ann is then sent this. Ivy is sent the same without Ann's and Eve's rows, and ca
     ROW eve shares=2000000 percent=13.3333 held=0 invested=0.00 bought=0 agreed=no note=1000000.00 discount=20.00 cap=5000000.00 converted=2000000 by=cap at=0.500000
     ROW ivy shares=3500000 percent=23.3333 held=0 invested=3500000.00 bought=3500000 agreed=no
     TOTAL shares=15000000 held=8000000 issued=5500000 pool=1500000 agreed=0/3
+    LAST ivy INVEST 3500000.00
     END
 
 ## Sharing out the round
@@ -81,7 +82,7 @@ Say that Ann goes on with the round above, and Joe, a third investor, has a toke
     PRORATA eve yes
     RESERVE ivy 2500000
 
-Joe offers $1.5M and Eve $1M, so $6M is offered for $3.5M. Eve has 2,000,000 of the 10,000,000 held
+Joe offers $1.5M and then Eve $1M, so $6M is offered for $3.5M. Eve has 2,000,000 of the 10,000,000 held
 and converted shares, so step 1 gives her a fifth of the size. Step 2 gives Ivy her reserve. That
 leaves $300,000 for step 3, which is split 300,000 : 1,000,000 : 1,500,000, as they lack.
 
@@ -99,6 +100,7 @@ they have a reserve. Eve is sent:
     MODEL version=12 valuation=11500000.00 pool=10.00 raised=3500000.00 price=1.000000 size=3500000.00 offered=6000000.00
     ROW eve shares=2732142 percent=18.2143 held=0 invested=732142.86 bought=732142 agreed=no note=1000000.00 discount=20.00 cap=5000000.00 converted=2000000 by=cap at=0.500000 offered=1000000.00 prorata=700000.00
     TOTAL shares=14999998 held=8000000 issued=5499998 pool=1500000 agreed=0/4
+    LAST eve INVEST 1000000.00
     END
 
 ## The protocol
@@ -133,6 +135,30 @@ The reply is `OK version` once the command is on disk, or `ERR word`, and then n
 src/refusal.stet explains the words. A failing disk gives `not_saved`, or `maybe_saved` if the
 command may have taken effect after all. The server closes the connection after `login_first`,
 `bad_token`, `try_later`, `line_too_long` and `unknown_command`.
+
+### The last change
+A model's `LAST` line comes between `TOTAL` and `END`. It names the party who made that version,
+even if they have no row, and repeats their command:
+
+    LAST ann VALUATION 12000000.00
+
+The words have one space between them, amounts and percentages have two places, and no number has
+needless leading zeros. `START` counts, as does every command that makes a new version. `AGREE`,
+`RETRACT`, a refused command and one that leaves the terms as they were don't alter the line. It's
+saved with the round, so it's the same after a restart, and for someone who signs in later.
+
+Founders are always sent the line. An investor is sent it only if it tells of nobody else's row:
+
+| The command | Investors who are sent the line |
+|-|-|
+| `VALUATION`, `POOL` or `SIZE` from a founder | All who have a row |
+| `VALUATION` or `POOL` from an investor | Its sender, since the name shows who has a row |
+| `INVEST` or `START` | Its sender |
+| `ADD`, `HOLD`, `NOTE`, `PRORATA` or `RESERVE` | The one whom it names |
+| `REMOVE` | None |
+
+The others' models have no `LAST` line, and never an older one. A round that was saved before there
+were such lines has none until its next change.
 
 ## How it's solved
 The *capitalization* is the shares already held plus those that the notes convert into.
@@ -176,6 +202,8 @@ and percentages are rounded only to be shown.
   terms can be solved. Each refusal has the right word, and changes nothing.
 - An accepted command makes the edit that it names, and leaves the other rows and terms alone. New
   terms are solved again, under the next version, with nobody's agreement.
+- The command that makes a version is recorded with it, under its sender's name. No other command
+  alters that record. Writing it out as the `LAST` line is only tested.
 - `AGREE` and `RETRACT` affect only their sender, and `AGREE` only if it names the current version.
 - No change sets a new offer for another party. Of the parties' terms, an investor can change only
   their own offer, and they can't change the size.
@@ -187,10 +215,14 @@ and percentages are rounded only to be shown.
 **Privacy** (src/privacy.stet, src/access.stet and src/talk.stet)
 - A token signs in only under the name that it has in the list for that role.
 - A founder's view has every row, and an investor's has their own and no other. Offers, allocations,
-  rights and reserves are in the rows, and the rest of a view has only two sums of them, `raised`
-  and `offered`.
-- If two rounds have the same `MODEL` and `TOTAL` figures and the same row for an investor, the text
-  of that investor's model is the same. One with no row gets only `WAITING`.
+  rights and reserves are in the rows, and the `MODEL` and `TOTAL` figures have only two sums of
+  them, `raised` and `offered`.
+- A view has the recorded last change just when the table above says so, and never any other. If an
+  investor's has it, that command left every other party's terms as they were, and came from a
+  founder or from that investor.
+- If two rounds have the same `MODEL` and `TOTAL` figures and the same row for an investor, who is
+  told of the same last change or of none, the text of that investor's model is the same. One with
+  no row gets only `WAITING`.
 - An investor's view decides whether their command is accepted, and with what word or version. The
   one exception is that a new valuation, pool or offer may be refused, and then always as
   `oversubscribed`. One with no row can tell only whether the round has started.
@@ -220,6 +252,7 @@ The program's own arithmetic can't overflow, apart from counts.
   survives a crash or a bad disk.
 - That a party may have 16 connections and no more, and so can't fill the server.
 - That the spare cents go to the largest fractions, and on a tie to the earlier row.
-- That a round which was saved before there were sizes opens as it was.
+- That the `LAST` line spells the recorded command as above, and is the same after a restart.
+- That a round which was saved before there were sizes or `LAST` lines opens as it was.
 - The formulas themselves, against a spreadsheet-style model, and against exact fractions with 500
   parties connected. At that size a change takes a few milliseconds to solve and save.
