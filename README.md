@@ -171,12 +171,15 @@ purchase down to whole shares. Each party buys with their allocation. The pool i
 and percentages are rounded only to be shown.
 
 ## What's proved
+The proofs are about a command once it's been read, and a party's *view*, which is the figures that
+they may see. Reading lines and writing them out are mostly only tested, as the last section says.
+
 **The figures** (src/cap_table.stet, against the definitions in src/formulas.stet)
 - The rows and the pool add up exactly to the total, and so do the totals that an investor sees.
 - Each note gets the whole shares that the better of its discount and its cap pays for, and never
   fewer than the same money would buy in this round. Every allocation pays the round's price.
-- The capitalization behind those prices is the exact solution rounded down. That's the shares held
-  and converted, plus at most one share for each note's rounding.
+- The capitalization behind those prices is the exact solution, rounded down. It's the shares held
+  and converted, plus at most one share for each note.
 - The pool is the smallest that's at least its percentage of the total.
 - `price`, `at` and `percent` are the exact values, rounded to their last place. `by` names the
   cheaper of the discount and the cap.
@@ -188,14 +191,14 @@ and percentages are rounded only to be shown.
 **Sharing out** (src/allocation.stet, against the definitions in src/allocation_rules.stet)
 - Nobody is allocated more than they offered, and the allocations add up, to the cent, to the offers
   or the size, whichever is less. That's the amount that the price is solved for.
-- Just the parties with the right have a pro rata amount, and it's the one defined above. Each gets
-  at least that or their offer, whichever is less, whatever others offer or have reserved.
+- A party has a pro rata amount just when they have the right, and it's the one defined above. They
+  get at least that or their offer, whichever is less, whatever others offer or have reserved.
 - The allocations follow the three steps. In a step that isn't covered, each party gets their exact
-  proportion, rounded up or down to a cent. Who gets the spare cents is only tested.
+  proportion, rounded up or down to a cent.
 
 **Amounts and percentages** (src/requests.stet)
-- A line is read as a command only if each amount and percentage in it is spelled as above, and the
-  command then holds exactly the values that were written, each in its own place.
+- Each dollar amount and percentage in a command was spelled as above, and has exactly the value
+  that was written.
 
 **Commands** (`State.run` in src/state.stet)
 - A command is accepted exactly when its sender may give it, it applies to the round, and any new
@@ -203,51 +206,54 @@ and percentages are rounded only to be shown.
 - An accepted command makes the edit that it names, and leaves the other rows and terms alone. New
   terms are solved again, under the next version, with nobody's agreement.
 - The command that makes a version is recorded with it, under its sender's name. No other command
-  alters that record. Writing it out as the `LAST` line is only tested.
+  alters that record.
 - `AGREE` and `RETRACT` affect only their sender, and `AGREE` only if it names the current version.
-- No change sets a new offer for another party. Of the parties' terms, an investor can change only
-  their own offer, and they can't change the size.
-- A name has one row at most, and only someone with a row is counted as agreeing. These two are also
-  checked when a saved round is loaded.
+- Nobody can make an offer for another party. The only terms that an investor can change are their
+  own offer, the valuation and the pool.
+- A name has one row at most, and only someone with a row is counted as agreeing.
 - No saved change drops the round, lowers the version, keeps an agreement across new terms, or
-  leaves figures that don't fit the terms. The version is also checked on every change.
+  leaves figures that don't fit the terms.
 
 **Privacy** (src/privacy.stet, src/access.stet and src/talk.stet)
 - A token signs in only under the name that it has in the list for that role.
-- A founder's view has every row, and an investor's has their own and no other. Offers, allocations,
-  rights and reserves are in the rows, and the `MODEL` and `TOTAL` figures have only two sums of
-  them, `raised` and `offered`.
-- A view has the recorded last change just when the table above says so, and never any other. If an
-  investor's has it, that command left every other party's terms as they were, and came from a
-  founder or from that investor.
-- If two rounds have the same `MODEL` and `TOTAL` figures and the same row for an investor, who is
-  told of the same last change or of none, the text of that investor's model is the same. One with
-  no row gets only `WAITING`.
-- An investor's view decides whether their command is accepted, and with what word or version. The
-  one exception is that a new valuation, pool or offer may be refused, and then always as
-  `oversubscribed`. One with no row can tell only whether the round has started.
-- After `HELLO`, a connection makes views and runs commands only for the party who signed in. It
-  sends only those views' text, `OK` once the store has confirmed a change, or `ERR` and a fixed
-  word. None of that is held back while a later command waits for the disk.
-- A connection doesn't use the store before sign-in. Only `State.run` starts, changes or agrees to a
-  round, and it's given the line that the connection last read.
+- A founder's view has every row, and an investor's has their own and no other. An investor with no
+  row gets `WAITING` in place of a model.
+- An investor's model depends only on their own row, the `MODEL` and `TOTAL` figures, and the last
+  change if they're told of it.
+- A party is told of the last change just when the table above says so, and never of an older one.
+  A change that an investor is told of came from them or a founder, and left every other party's
+  terms as they were.
+- Whether an investor's command is accepted, and with what word or version, depends only on their
+  view. The one exception is that a new valuation, pool or offer may be refused, and then always as
+  `oversubscribed`. An investor with no row can tell only whether the round has started.
+- A connection can't see or change the round before sign-in. After it, the connection runs only the
+  line that it last read, as the party who signed in, and under the rules for commands above.
+- After `HELLO`, a party is sent only their own view, `OK version`, or `ERR` and a fixed word. `OK`
+  is sent only once the store has confirmed the command. A reply that's been written isn't held back
+  while a later command waits for the disk.
 
-The program's own arithmetic can't overflow, apart from counts.
+The program's own arithmetic can't overflow, apart from counters such as the version.
 
 ### Where the proofs stop
-- The totals, their own allocation and that one refusal can still tell an investor about others'
-  figures. NOTES.md has examples. Nothing covers how long a reply takes.
-- The proofs take Stet's store, listener, big integers and splitting of an amount on trust.
-- A saved round's figures aren't solved again when it's loaded. That they fit its terms is proved of
-  a round that this code made.
+- An investor can still work out others' figures from the totals, their own allocation and pro rata
+  amount, and `oversubscribed`. NOTES.md has examples. A missing `LAST` line also tells them
+  something: if the valuation or the pool has just moved, another investor moved it.
+- Nothing covers how long a reply takes.
+- The proofs trust Stet's libraries to store the round, carry the lines, match a token to its name,
+  work with big integers and split an amount in proportion.
+- A saved round is shown with the figures that were saved, and isn't solved again until its terms
+  change. So the proofs of the figures don't cover a version that an earlier release made.
 
 ## What's only tested
 - Reading FOUNDERS and INVESTORS into their lists, that the server doesn't start with an unfit
   token, and that every token it starts with does sign in.
-- Which token or command a line is read as, apart from its amounts and percentages.
-- That each figure is written in its own field of the text, that the word after `ERR` is the one for
-  that refusal, and that a party is sent the latest model just when their view changes. Two tests
-  compare every byte that five parties are sent with a plain version, in src/plain_round.tests.
+- Which token or command a line is read as, and its names, its share counts and the version after
+  `AGREE`. Also that every well-formed line is read as a command.
+- That each command gets one reply, that it's `ERR` only if the command was refused or couldn't be
+  saved, and that the word after `ERR` is the right one.
+- That each figure is written in its own field, that `percent` is taken of the company's total, and
+  that a party is sent the latest model just when their view changes. Two tests compare every byte
+  that five parties are sent with a plain version, in src/plain_round.tests.
 - Races, slow readers, that nothing is shown before it's on disk, and that a confirmed change
   survives a crash or a bad disk.
 - That a party may have 16 connections and no more, and so can't fill the server.
