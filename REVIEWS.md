@@ -26,8 +26,8 @@ otherwise, a case starts from `START 11500000 8000000`, rows for Eve, Ivy and Jo
 1. **An investor can read another's offer from the totals.** After Ivy's `INVEST 1234567.89`, Joe
    has `raised=1234567.89`. With `SIZE 1000`, her `INVEST 7654321` gives him `offered=7654321.00`.
 2. **An investor can probe the notes unseen.** Ivy tried valuations from 100,000 up, in steps of
-   10,000. 116 were refused, and nobody else was told. 1,260,000 was accepted, which tells her to within
-   $10,000 what Eve's note is worth with its discount: $1.25M.
+   10,000. 116 were refused, and nobody else was told. 1,260,000 was accepted, which tells her
+   to within $10,000 what Eve's note is worth with its discount: $1.25M.
 3. **A cut gives a reserve away.** With `SIZE 3500000`, `RESERVE ivy 2500000` and Ivy's offer of
    3,500,000, Joe's offer of 1,500,000 gets 600,000. That and `offered` give him the $2.5M.
 4. **Any investor can reprice an agreed round, and the other investors aren't told who did.** Ivy
