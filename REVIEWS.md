@@ -49,3 +49,55 @@ otherwise, a case starts from `START 11500000 8000000`, rows for Eve, Ivy and Jo
    `HELLO 0123456789abcdef investor`. That's the documented order, token first, but it's the reverse
    of `name:token`. The slip is caught only if the name is under 16 bytes or the token isn't a valid
    name.
+
+## 2027-01-07, a second look, at 97a9547
+**No bug found.** The code is the same as above, so this review tried what that one didn't.
+
+### What was tried, on the built server
+- Syncs that fail or hang for 70 seconds, with other parties' commands queued behind them, and then
+  a kill, a stop or recovery. Nothing unsaved was confirmed or shown, and writes worked again
+  without a restart.
+- Upgrading from builds of 529caf2 and b54ed67, after a kill and after a stop, and going back. Every
+  model was kept. Once the round had changed, the older build refused to start and lost nothing.
+- 5,964 changes in one party's favor: a higher offer, reserve or discount, a lower cap, or a right.
+  None lowered that party's allocation, or for a note, its shares.
+- 500 parties on 7,952 connections. A change took 0.3 seconds, and 497 agreements sent at once took
+  4 seconds. Over 10,000 more changes, memory didn't grow, and the folder stayed near 5 MB.
+- Floods of blank lines and refused commands, and a founder who reads at 1 Mbit/s while an investor
+  keeps changing an offer. Her `REMOVE` ran within a second, and was answered within three.
+- Seven ways to end a connection, 300 times each, after which the party still had all 16. Also
+  models that arrive halfway through a line, and the time limits on half a line.
+- Tokens that look like URLs, paths or hashes, and names such as `none`, `null` and `007`, with a
+  kill or a stop after each command. A data folder with other files or another round in it.
+
+### For the owner to decide
+None of these is in the list above. They start from the same round, unless they say otherwise.
+README.md or NOTES.md names the rule or the gap behind the first five.
+
+1. **A name's next holder gets its row and its agreement.** Eve sent `INVEST 250000` and `AGREE 6`.
+   After a restart without her token, she still counted in `agreed=1/4`. After another, with a new
+   token for `eve`, its holder was sent her note and `agreed=yes`. So changing a leaked token
+   doesn't take back an agreement that was given with it.
+2. **A backer with a right can take most of another's reserve.** With `SIZE 1000000`,
+   `RESERVE ivy 1000000` and `PRORATA eve yes`, each offered 1,000,000, and Ivy got 800,000. Eve's
+   `VALUATION 1300000` raised her own pro rata amount, and left Ivy with 38,461.54.
+3. **Guessing at tokens leaves no trace.** From this machine, as through a proxy, 5,000 wrong tokens
+   took a third of a second, and none was logged. The server starts with `ann:aaaaaaaaaaaaaaaa`.
+4. **With few shares, rounding can wipe out a note.** On a new round with `START 8000000 100`,
+   `NOTE eve 50000 20 none` has `converted=0`, and `POOL 0.1` gives the staff 1 share of 101. With
+   `START 8000000 1` and `POOL 10`, they get half the company.
+5. **A reply's timing hints at how many notes there are.** Two rounds of 102 parties had the same
+   totals, from one note or from 100. Ivy's refused `VALUATION 1000` took about 30 microseconds
+   longer in the second, as the median of 1,000 tries. With ten notes it was only 2 to 4.
+6. **Restoring a copy of the folder uses version numbers again.** The folder was copied at version
+   5, and Ivy then saw version 6 at $9M. On the copy, Ann's `VALUATION 30000000` made another
+   version 6, and Ivy's `AGREE 6` counted for it. She was sent that model when she signed in again,
+   but a client that resends its last command wouldn't look.
+7. **A space in an amount can pass for a discount.** `NOTE joe 250 000 5000000`, meant as $250,000
+   with the discount forgotten, is accepted as a note of $250 at 0%. The `LAST` line does show it.
+8. **Two more slips in a token list still start the server.** With a semicolon for the comma, as in
+   `ann:TOKEN;bob:TOKEN`, the rest of the list is Ann's token, and both get `bad_token`. And case 9
+   above isn't just for JSON: with `FOUNDERS=ann-0123456789abcdef:northwind-ventures`,
+   `LOGIN northwind-ventures` signs in as a founder.
+9. **A mistyped DATA starts an empty round.** Parties are sent `WAITING`, and only the log warns of
+   it. With `DATA_THERE=1` the server refuses to start, but README.md doesn't mention that setting.
