@@ -455,13 +455,18 @@ fn with_new_machine(scenario: fn()) {
   scenarios.run(main, autostart: false, settings: settings.map(setting => setting[..]), scenario)
 }
 
+const token_rule = "each token has to be 16 to 1,000 bytes long, with no white space in it"
+
+const order_rule =
+  "a name of 16 bytes or more needs a token that isn't a valid name, such as one of"
+    + " 33 bytes or more, or the pair could be backwards"
+
 // The whole message is compared, so it can't hold any of the list.
-fn expect_unfit(setting: Str, list: Str) {
+fn expect_refused(setting: Str, list: Str, rule: Str) {
   since = checkpoint()
   start(["{setting}={list}"])
   expect since.exit_codes() == [2] and since.output() == ""
-  expect since.log_lines()
-    == ["error: {setting}: each token has to be 16 to 1,000 bytes long, with no white space in it"]
+  expect since.log_lines() == ["error: {setting}: {rule}"]
 }
 
 test "the server doesn't start with a token that's short enough to guess" {
@@ -472,7 +477,7 @@ test "the server doesn't start with a token that's short enough to guess" {
       ("INVESTORS", "eve:eve-0123456789abcdef,ivy:4821"),
       ("INVESTORS", `{"4821":"ivy"}`),
     )
-    expect_unfit(setting, list)
+    expect_refused(setting, list, token_rule)
   })
 }
 
@@ -480,7 +485,7 @@ test "the server doesn't start with a token that's too long or has white space" 
   with_new_machine(() => {
     phrase = "correct horse battery staple"
     token = each(Text(phrase), phrase.replace(" ", "\t"), "a".repeat(1_001), "a".repeat(1_019))
-    expect_unfit("FOUNDERS", "ann:{token}")
+    expect_refused("FOUNDERS", "ann:{token}", token_rule)
   })
 }
 
@@ -522,7 +527,7 @@ fn expect_starts_just_if(is_fit: Bool, token: Str) {
     var parties: List<(Text, Text)> = [("lee", "lee-0123456789abcdef")]
     parties.insert(each(0, 1), ("kim", token))
     list = write_list(parties, form)
-    if not is_fit { return expect_unfit(setting, list) }
+    if not is_fit { return expect_refused(setting, list, token_rule) }
 
     start(["{setting}={list}"])
     for (name, given) in parties {
@@ -543,6 +548,30 @@ test "the server starts just if no token has white space, and then each signs in
   rest = "0123456789abcdef"
   token = each("{mark}{rest}", "{rest}{mark}{rest}", "{rest}{mark}")
   expect_starts_just_if(not spaces.has(mark), token)
+}
+
+test "the server doesn't start with a pair that could be backwards" {
+  with_new_machine(() => {
+    (setting, list) = each(
+      ("FOUNDERS", "ann-0123456789abcdef:northwind-ventures"),
+      ("INVESTORS", `{"northwind-ventures":"0123456789abcdef"}`),
+      ("INVESTORS", "northwind-ventures:0123456789abcdef"),
+      ("INVESTORS", "eve:eve-0123456789abcdef,northwind-groups:0123456789abcdef0123456789abcdef"),
+    )
+    expect_refused(setting, list, order_rule)
+  })
+}
+
+test "a name may have 16 bytes or more if its token isn't a valid name" {
+  with_new_machine(() => {
+    (name, token, form) = each(
+      ("northwind-group", "0123456789abcdef", ListForm.pairs),
+      ("northwind-ventures", "0123456789abcdeF", ListForm.pairs),
+      ("northwind-ventures", "0123456789abcdef0123456789abcdef0", ListForm.json),
+    )
+    start(["INVESTORS={write_list([(name, token)], form)}"])
+    expect send(name, "LOGIN {token}") == "HELLO {name} investor\nWAITING\n"
+  })
 }
 
 test "the server doesn't start with a list whose tokens can't be read" {
@@ -568,7 +597,7 @@ test "a party who is given a new token finds the round as they left it" {
     open_example_round()
     before = send("before", "LOGIN ann-0123456789abcdef")
     send_sigterm()
-    expect_unfit("FOUNDERS", "ann:4821")
+    expect_refused("FOUNDERS", "ann:4821", token_rule)
 
     start(["FOUNDERS=ann:fedcba9876543210"])
     expect before.contains("version=6") and send("after", "LOGIN fedcba9876543210") == before
