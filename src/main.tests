@@ -574,6 +574,34 @@ test "a name may have 16 bytes or more if its token isn't a valid name" {
   })
 }
 
+// Tries a list with this pair after another, and leaves the server stopped.
+fn starts_with_pair(name: Str, token: Str, form: ListForm) -> Bool {
+  since = checkpoint()
+  start(["INVESTORS={write_list([("lee", "lee-0123456789abcdef"), (name, token)], form)}"])
+  if since.exit_codes() == [2] { return false }
+
+  expect send(name, "LOGIN {token}") == "HELLO {name} investor\nWAITING\n"
+  close(name)
+  send_sigterm()
+  true
+}
+
+// Its size is next to a limit for names or tokens, and its last byte may be one that no name has.
+fn each_word(letter: Str) -> Text { letter.repeat(each(15, 16, 32, 33) - 1) + each("7", "F") }
+
+fn is_name(word: Str) -> Bool { word.size <= 32 and not word.has('F') }
+
+test "if a list works, the server doesn't start with a name and its token swapped" {
+  with_new_machine(() => {
+    (name, token, form) = (each_word("n"), each_word("t"), each(ListForm.all))
+    works = starts_with_pair(name, token, form)
+    if works { expect not starts_with_pair(token, name, form) }
+
+    // No more is refused than README.md says.
+    expect works == (is_name(name) and token.size >= 16 and (name.size < 16 or not is_name(token)))
+  })
+}
+
 test "the server doesn't start with a list whose tokens can't be read" {
   with_new_machine(() => {
     list = each(
