@@ -37,6 +37,7 @@
 15. A `LAST` line gives the command that made that model's version, and the party who really sent
     it. It never gives an older one.
 16. The `LAST` line changes no figure, version or agreement.
+17. If a name and its token are swapped in a list that works, the server doesn't start.
 
 ## Other rules
 - Investors get exact, live totals, with no names. A proposal with no answer is refused to its

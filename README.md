@@ -24,8 +24,14 @@ in the folder that DATA names, or in ./data.
     tmp/main --listen 127.0.0.1:9000
 
 A list may also be JSON, as in `{"ivy-0123456789abcdef":"ivy"}`, which a token with a comma or a
-double quote needs. If any token breaks the rule, the server exits with 2 before it listens or
-touches the folder. Its message names the setting, and shows none of its value.
+double quote needs. There the token comes first.
+
+A name is 1 to 32 lower-case letters, digits or hyphens. In either form, a name of 16 bytes or more
+can't have a token that would be a valid name, since the server couldn't tell whether that pair was
+written backwards. So give a long name a token of 33 bytes or more, or one with a capital in it.
+
+If any token breaks these rules, the server exits with 2 before it listens or touches the folder.
+Its message names the setting and the rule, and shows none of the value.
 
 Traffic isn't encrypted, so parties on other machines should come through a TLS proxy or SSH.
 
@@ -246,7 +252,7 @@ The program's own arithmetic can't overflow, apart from counters such as the ver
 
 ## What's only tested
 - Reading FOUNDERS and INVESTORS into their lists, that the server doesn't start with an unfit
-  token, and that every token it starts with does sign in.
+  token or a pair that could be backwards, and that every token it starts with does sign in.
 - Which token or command a line is read as, and its names, its share counts and the version after
   `AGREE`. Also that every well-formed line is read as a command.
 - That each command gets one reply, that it's `ERR` only if the command was refused or couldn't be

@@ -7,8 +7,12 @@ import server/auth_throttle
 import server/config
 import ./terms { Name }
 
+const min_token_size = 16
+
 const list_rule: Literal = "it has to be name:token pairs with commas between, or JSON, in UTF-8"
 const token_rule: Literal = "each token has to be 16 to 1,000 bytes long, with no white space in it"
+const order_rule: Literal = "a name of 16 bytes or more needs a token that isn't a valid name"
+const order_hint: Literal = "such as one of 33 bytes or more, or the pair could be backwards"
 
 pub type Role = founder | investor
 pub data Caller { name: Name, role: Role }
@@ -37,30 +41,47 @@ pub fn Accounts.from_env() -> Accounts {
 // A `config.Tokens` keeps only hashes, so the tokens are checked in the setting's own text.
 fn read_tokens(setting: Literal) -> config.Tokens {
   if settings.secret(setting) is some(list) {
-    tokens = tokens_in(list.expose().exact_bytes())
+    pairs = pairs_in(list.expose().exact_bytes())
       else fail config.invalid(setting, "{list_rule}, and {token_rule}")
-    if not tokens.all(is_fit_token) { fail config.invalid(setting, "{token_rule}") }
+    if not pairs.all(pair => is_fit_token(pair.token)) {
+      fail config.invalid(setting, "{token_rule}")
+    }
+
+    if pairs.any(could_be_backwards) { fail config.invalid(setting, "{order_rule}, {order_hint}") }
   }
 
   config.tokens_from_env(setting)
 }
 
+data Pair { name: Text, token: Text }
+
 // Returns none unless the list is in one of the two forms that `config.tokens_from_env` reads.
-fn tokens_in(bytes: [u8]) -> List<Text>? {
+fn pairs_in(bytes: [u8]) -> List<Pair>? {
   list = try bytes.utf8()
+  var pairs = List<Pair>()
   if list.trim_start().starts_with("\{") {
     object = try json.parse_object(list)
-    return (try object.root().as_object()).map(member => Text(member.name))
+    for member in try object.root().as_object() {
+      pairs.push(Pair { name: try member.value.as_text(), token: member.name })
+    }
+  } else {
+    for pair in list.split(',') {
+      (name, token) = pair.cut(':')
+      pairs.push(Pair { name, token: try token })
+    }
   }
 
-  var tokens = List<Text>()
-  for pair in list.split(',') { tokens.push(try pair.cut(':').1) }
-  tokens
+  pairs
+}
+
+// Nothing shows which order was meant, and the wrong one would let anyone sign in with the name.
+fn could_be_backwards(pair: Pair) -> Bool {
+  pair.name.size >= min_token_size and Name.of(pair.token) is not none
 }
 
 // A shorter one could be guessed. The longest leaves room for LOGIN in a line, as one word.
 fn is_fit_token(token: Str) -> Bool {
-  16 <= token.size <= 1_000 and not token.char_list().any(c => c.is_space())
+  min_token_size <= token.size <= 1_000 and not token.char_list().any(c => c.is_space())
 }
 
 pub fn Accounts.sign_in(self, socket: net.Conn, token: Str) -> auth_throttle.Outcome<Caller> {
