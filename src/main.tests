@@ -461,6 +461,8 @@ const order_rule =
   "a name of 16 bytes or more needs a token that isn't a valid name, such as one of"
     + " 33 bytes or more, or the pair could be backwards"
 
+const colon_rule = "pairs need commas between them, and only JSON can hold a token with a colon"
+
 // The whole message is compared, so it can't hold any of the list.
 fn expect_refused(setting: Str, list: Str, rule: Str) {
   since = checkpoint()
@@ -599,6 +601,16 @@ test "if a list works, the server doesn't start with a name and its token swappe
 
     // No more is refused than README.md says.
     expect works == (is_name(name) and token.size >= 16 and (name.size < 16 or not is_name(token)))
+  })
+}
+
+test "a token may have a colon only in JSON, so a semicolon can't pass for a comma" {
+  with_new_machine(() => {
+    expect_refused("INVESTORS", "ivy:0123456789:abcdef", colon_rule)
+    expect_refused("FOUNDERS", "ann:ann-0123456789abcdef;bob:bob-0123456789abcdef", colon_rule)
+
+    start(["FOUNDERS=ann:ann-0123456789abcdef", `INVESTORS={"0123456789:abcdef":"ivy"}`])
+    expect send("ivy", "LOGIN 0123456789:abcdef") == "HELLO ivy investor\nWAITING\n"
   })
 }
 
