@@ -614,6 +614,18 @@ test "a token may have a colon only in JSON, so a semicolon can't pass for a com
   })
 }
 
+test "whatever is typed between two pairs, the server starts only if both parties can sign in" {
+  with_new_machine(() => {
+    ascii = List.filled_by(127, i => "{Char(u8(i + 1))}")
+    between = each(each(ascii), each("", ", ", ";;", "\r\n", "，", "；"))
+    since = checkpoint()
+    start(["FOUNDERS=ann:ann-0123456789abcdef{between}bob:bob-0123456789abcdef"])
+    if between != "," and since.exit_codes() == [2] { return }
+
+    for name in ["ann", "bob"] { expect log_in(name) == "HELLO {name} founder\nWAITING\n" }
+  })
+}
+
 test "the server doesn't start with a list whose tokens can't be read" {
   with_new_machine(() => {
     list = each(
