@@ -23,8 +23,8 @@ in the folder that DATA names, or in ./data.
     export INVESTORS=eve:eve-0123456789abcdef,ivy:ivy-0123456789abcdef
     tmp/main --listen 127.0.0.1:9000
 
-A list may also be JSON, as in `{"ivy-0123456789abcdef":"ivy"}`, which a token with a comma or a
-double quote needs. There the token comes first.
+A list may also be JSON, as in `{"ivy-0123456789abcdef":"ivy"}`, which a token with a comma, a
+colon or a double quote needs. There the token comes first.
 
 A name is 1 to 32 lower-case letters, digits or hyphens. In either form, a name of 16 bytes or more
 can't have a token that would be a valid name, since the server couldn't tell whether that pair was
@@ -252,7 +252,8 @@ The program's own arithmetic can't overflow, apart from counters such as the ver
 
 ## What's only tested
 - Reading FOUNDERS and INVESTORS into their lists, that the server doesn't start with an unfit
-  token or a pair that could be backwards, and that every token it starts with does sign in.
+  token, a pair that could be backwards or a slip for the comma between two pairs, and that every
+  token it starts with does sign in.
 - Which token or command a line is read as, and its names, its share counts and the version after
   `AGREE`. Also that every well-formed line is read as a command.
 - That each command gets one reply, that it's `ERR` only if the command was refused or couldn't be

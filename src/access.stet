@@ -11,6 +11,10 @@ const min_token_size = 16
 
 const list_rule: Literal = "it has to be name:token pairs with commas between, or JSON, in UTF-8"
 const token_rule: Literal = "each token has to be 16 to 1,000 bytes long, with no white space in it"
+
+const colon_rule: Literal =
+  "pairs need commas between them, and only JSON can hold a token with a colon"
+
 const order_rule: Literal = "a name of 16 bytes or more needs a token that isn't a valid name"
 const order_hint: Literal = "such as one of 33 bytes or more, or the pair could be backwards"
 
@@ -40,18 +44,25 @@ pub fn Accounts.from_env() -> Accounts {
 
 // A `config.Tokens` keeps only hashes, so the tokens are checked in the setting's own text.
 fn read_tokens(setting: Literal) -> config.Tokens {
-  if settings.secret(setting) is some(list) {
-    pairs = pairs_in(list.expose().exact_bytes())
-      else fail config.invalid(setting, "{list_rule}, and {token_rule}")
-    if not pairs.all(pair => is_fit_token(pair.token)) {
-      fail config.invalid(setting, "{token_rule}")
-    }
-
-    if pairs.any(could_be_backwards) { fail config.invalid(setting, "{order_rule}, {order_hint}") }
-  }
-
+  if settings.secret(setting) is some(list) { check_list(setting, list.expose().exact_bytes()) }
   config.tokens_from_env(setting)
 }
+
+fn check_list(setting: Literal, list: [u8]) {
+  pairs = pairs_in(list) else fail config.invalid(setting, "{list_rule}, and {token_rule}")
+  if not pairs.all(pair => is_fit_token(pair.token)) {
+    fail config.invalid(setting, "{token_rule}")
+  }
+
+  // A pair that follows anything but a comma is read as part of the token before it.
+  if not is_json(list) and pairs.any(pair => pair.token.has(':')) {
+    fail config.invalid(setting, "{colon_rule}")
+  }
+
+  if pairs.any(could_be_backwards) { fail config.invalid(setting, "{order_rule}, {order_hint}") }
+}
+
+fn is_json(list: [u8]) -> Bool { list.trim_start().starts_with("\{") }
 
 data Pair { name: Text, token: Text }
 
@@ -59,7 +70,7 @@ data Pair { name: Text, token: Text }
 fn pairs_in(bytes: [u8]) -> List<Pair>? {
   list = try bytes.utf8()
   var pairs = List<Pair>()
-  if list.trim_start().starts_with("\{") {
+  if is_json(list) {
     object = try json.parse_object(list)
     for member in try object.root().as_object() {
       pairs.push(Pair { name: try member.value.as_text(), token: member.name })

@@ -530,6 +530,7 @@ fn expect_starts_just_if(is_fit: Bool, token: Str) {
     parties.insert(each(0, 1), ("kim", token))
     list = write_list(parties, form)
     if not is_fit { return expect_refused(setting, list, token_rule) }
+    if form is :pairs and token.has(':') { return expect_refused(setting, list, colon_rule) }
 
     start(["{setting}={list}"])
     for (name, given) in parties {
