@@ -440,6 +440,27 @@ test "an amount may have leading zeros, and one or two decimal places" {
   })
 }
 
+test "a percentage has at most two digits before its point, so half an amount can't pass for one" {
+  with_server(() => {
+    _ = log_in("ann")
+    expect ask("ann", "START 11500000 8000000") == "OK 1"
+    expect ask("ann", "ADD joe") == "OK 2"
+    for command in ["NOTE joe 250 000 5000000", "NOTE joe 250 050 none", "POOL 010", "POOL 000.5"] {
+      expect send("ann", command) == "ERR bad_arguments\n"
+    }
+
+    expect founders_view().contains("MODEL version=2 ")
+    expect_change(
+      "ann",
+      "NOTE joe 0250000 05 05000000",
+      3,
+      "LAST ann NOTE joe 250000.00 5.00 5000000.00",
+    )
+    expect_change("ann", "POOL 09.5", 4, "LAST ann POOL 9.50")
+    expect_change("ann", "POOL 00", 5, "LAST ann POOL 0.00")
+  })
+}
+
 test "the server doesn't start if a token could stand for two parties, or a name is bad" {
   with_server(() => {
     investors = each("ann:eve-0123456789abcdef", "eve:ann-0123456789abcdef", "Eve:0123456789abcdef")
