@@ -62,7 +62,7 @@ fn parse_positive_money(word: Str) -> PositiveMoney {
 }
 
 fn parse_percent(word: Str) -> Percent {
-  claim succeeds == (hundredths_in(word) is some(hundredths) and hundredths < 100 * 100)
+  claim succeeds == is_percentage(word)
 
   Percent.of(Percentage.units(parse_hundredths(word))) else fail Refusal.bad_arguments
 }
@@ -100,6 +100,11 @@ spec fn hundredths_in(word: [u8]) -> Int? {
   none
 }
 
+// It's spelled as an amount is, but with one or two digits before its point or its end.
+spec fn is_percentage(word: [u8]) -> Bool {
+  hundredths_in(word) is not none and (word.size <= 2 or word[1] == '.' or word[2] == '.')
+}
+
 // The numbers on each side of the point, if the word is digits, a point and so many more digits.
 spec fn with_places(word: [u8], places: Size) -> (Int, Int)? {
   point = word.size - places - 1
@@ -113,18 +118,22 @@ spec fn says(words: [List<u8>], at: Size, hundredths: Int) -> Bool {
   at < words.size and hundredths_in(words[at]) == hundredths
 }
 
+spec fn says_percent(words: [List<u8>], at: Size, percent: Percent) -> Bool {
+  says(words, at, percent.units) and is_percentage(words[at])
+}
+
 // Each amount and percentage in the command is just what the word in its place says. There's no
 // `else`, so a new kind of command needs an arm of its own.
 spec fn has_amounts_as_written(command: Command, words: [List<u8>]) -> Bool {
   match command {
     :start(amount, _) | :change(:set_valuation(amount)) => says(words, 1, amount.units)
     :change(:set_offer(_, amount)) => says(words, 1, amount.units)
-    :change(:set_pool(percent)) => says(words, 1, percent.units)
+    :change(:set_pool(percent)) => says_percent(words, 1, percent)
     :change(:set_size(some(amount))) => says(words, 1, amount.units)
     :change(:set_size(none)) => words.get(1) == "none"
     :change(:set_reserve(_, amount)) => says(words, 2, amount.units)
     :change(:set_note(_, some(note))) => says(words, 2, note.amount.units)
-      and says(words, 3, note.discount.units)
+      and says_percent(words, 3, note.discount)
       and if note.cap is some(cap) { says(words, 4, cap.units) } else { words.get(4) == "none" }
     :change(:set_note(_, none) | :add(_) | :remove(_) | :set_held(_, _)) => true
     :change(:set_pro_rata(_, _)) => true

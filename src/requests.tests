@@ -58,3 +58,12 @@ test "an argument that's missing, extra, malformed or out of range is refused" {
   ]
   for line in lines { expect parse(line) fails :bad_arguments }
 }
+
+type Thousands = Int where 1 <= it <= 999
+type Units = Int where 0 <= it <= 999
+
+test "a note is refused if its amount has a space in it" (thousands: Thousands, units: Units) {
+  amount = "{thousands} {units.zero_pad(3)}{each("", ".5", ".25")}"
+  rest = each("", "20", "none", "5000000", "20 none", "20 5000000")
+  expect parse("NOTE joe {amount} {rest}") fails :bad_arguments
+}
