@@ -134,8 +134,9 @@ notes and new money together. A party may be signed in on 16 connections at once
 
 Amounts are dollars, up to a trillion, and percentages are under 100. Both are written as one or
 more of the digits 0 to 9, and then optionally a point and one or two more digits. Leading zeros are
-fine. Any other spelling gets `ERR bad_arguments`, such as `250.000`, `+5`, `1e3`, `.5` or `5.`. A
-round has up to 500 parties and a trillion shares.
+fine, but a percentage has only one or two digits before its point, counting those zeros. Any other
+spelling gets `ERR bad_arguments`, such as `250.000`, `+5`, `1e3`, `.5`, `5.` or a percentage of
+`050`. A round has up to 500 parties and a trillion shares.
 
 The reply is `OK version` once the command is on disk, or `ERR word`, and then nothing has changed.
 src/refusal.stet explains the words. A failing disk gives `not_saved`, or `maybe_saved` if the

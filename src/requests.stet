@@ -64,6 +64,8 @@ fn parse_positive_money(word: Str) -> PositiveMoney {
 fn parse_percent(word: Str) -> Percent {
   claim succeeds == is_percentage(word)
 
+  // Three digits may be the end of an amount that has a space in it, as in 250 000.
+  if word.cut('.').0.size > 2 { fail Refusal.bad_arguments }
   Percent.of(Percentage.units(parse_hundredths(word))) else fail Refusal.bad_arguments
 }
 
