@@ -1,48 +1,119 @@
 #!/usr/bin/env python3
-"""One investor opens more connections than the built server has room for. A founder still gets in.
+"""Investors open more connections than the built server has room for. A founder still gets in.
 
 The server is given few file descriptors, so that it's quick to fill.
 """
+import contextlib
 import os
 import resource
 import socket
 import subprocess
+import tempfile
+import time
 
-FILES = 256
-
-
-def log_in(name):
-    """Returns the open connection, and the first line that it was sent."""
-    connection = socket.create_connection(("127.0.0.1", int(os.environ["PORT"])), timeout=60)
-    connection.sendall(f"LOGIN {name}-0123456789abcdef\n".encode())
-    with connection.makefile() as lines:
-        return connection, lines.readline()
+PORT = int(os.environ["PORT"])
+FOUNDERS = ["ann"]
+INVESTORS = [f"investor-{i}" for i in range(499)]
 
 
-def crowd():
+def token(name):
+    return f"{name}-0123456789abcdef"
+
+
+def token_list(names):
+    return ",".join(f"{name}:{token(name)}" for name in names)
+
+
+class Client:
+    def __init__(self, name):
+        self.name = name
+        self.connection = socket.create_connection(("127.0.0.1", PORT), timeout=60)
+        self.lines = self.connection.makefile()
+        self.send(f"LOGIN {token(name)}")
+
+    def send(self, line):
+        self.connection.sendall(f"{line}\n".encode())
+
+    def ask(self, command):
+        """Returns the reply, or "" if the server has closed the connection."""
+        self.send(command)
+        return next((line for line in self.lines if line.startswith(("OK", "ERR"))), "")
+
+    def is_let_in(self):
+        """Reads the answer to LOGIN. One who isn't let in has to be told so, and disconnected."""
+        greeting = self.lines.readline()
+        if greeting == f"HELLO {self.name} {'founder' if self.name in FOUNDERS else 'investor'}\n":
+            return True
+        assert greeting == "ERR try_later\n" and self.lines.read() == "", greeting
+        return False
+
+    def close(self):
+        self.lines.close()
+        self.connection.close()
+
+
+@contextlib.contextmanager
+def server_with(files):
+    """Runs a new server, and gives a list of clients that are closed before it's stopped."""
+    settings = {"FOUNDERS": token_list(FOUNDERS), "INVESTORS": token_list(INVESTORS)}
+    server = subprocess.Popen(
+        [os.environ["PROGRAM"], "--listen", f"127.0.0.1:{PORT}"],
+        env=os.environ | settings | {"DATA": tempfile.mkdtemp(dir=".")},
+        stdout=subprocess.PIPE,
+        preexec_fn=lambda: resource.setrlimit(resource.RLIMIT_NOFILE, (files, files)),
+    )
     held = []
-    for _ in range(FILES):
-        connection, greeting = log_in("joe")
-        if greeting != "HELLO joe investor\n":
-            assert greeting == "ERR try_later\n", greeting
-            connection.close()
-            break
-        held.append(connection)
+    try:
+        assert server.stdout.readline(), "the server didn't start"
+        yield held
+    finally:
+        for client in held:
+            client.close()
+        server.terminate()
+        exit_code = server.wait()
+    assert exit_code == 0, "the server didn't stop cleanly"
 
-    _, greeting = log_in("ann")
-    assert greeting == "HELLO ann founder\n", f"Joe holds {len(held)}, and Ann got {greeting}"
+
+def sign_in(names, held):
+    """Tries each name in turn, keeps those that are let in, and returns how many were."""
+    before = len(held)
+    for name in names:
+        client = Client(name)
+        if client.is_let_in():
+            held.append(client)
+        else:
+            client.close()
+    return len(held) - before
 
 
-server = subprocess.Popen(
-    [os.environ["PROGRAM"], "--listen", f"127.0.0.1:{os.environ['PORT']}"],
-    env=os.environ | {"FOUNDERS": "ann:ann-0123456789abcdef", "INVESTORS": "joe:joe-0123456789abcdef"},
-    stdout=subprocess.PIPE,
-    preexec_fn=lambda: resource.setrlimit(resource.RLIMIT_NOFILE, (FILES, FILES)),
-)
-try:
-    assert server.stdout.readline(), "the server didn't start"
-    crowd()
-finally:
-    server.terminate()
-    exit_code = server.wait()
-assert exit_code == 0, "the server didn't stop cleanly"
+def one_investor_crowds():
+    with server_with(files=256) as held:
+        assert sign_in(INVESTORS[:1] * 256, held) == 16
+        assert sign_in(["ann"], held) == 1, "one investor kept Ann out"
+
+
+def sixty_investors_crowd():
+    with server_with(files=1024) as held:
+        count = sign_in([name for name in INVESTORS[:60] for _ in range(16)], held)
+        assert sign_in(["ann"] * 16, held) == 16, f"investors hold {count}, and kept Ann out"
+        assert held[-1].ask("START 11500000 8000000") == "OK 1\n"
+        for client in held[:count]:
+            assert client.ask("RETRACT") == "ERR forbidden\n", f"{client.name} was dropped"
+
+        latecomer = INVESTORS[59]
+        assert all(client.name != latecomer for client in held)
+        held.pop(0).close()
+        deadline = time.monotonic() + 30  # The server may see the newcomer before the close.
+        while not sign_in([latecomer], held):
+            assert time.monotonic() < deadline, "a closed connection made no room"
+            time.sleep(0.01)
+
+
+def the_largest_round_fits():
+    with server_with(files=1024) as held:
+        assert sign_in(INVESTORS + ["ann"], held) == 500
+
+
+one_investor_crowds()
+the_largest_round_fits()
+sixty_investors_crowd()
