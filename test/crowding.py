@@ -5,6 +5,7 @@ The server is given few file descriptors, so that it's quick to fill.
 """
 import contextlib
 import os
+import random
 import resource
 import socket
 import subprocess
@@ -12,7 +13,7 @@ import tempfile
 import time
 
 PORT = int(os.environ["PORT"])
-FOUNDERS = ["ann"]
+FOUNDERS = ["ann", "bob"]
 INVESTORS = [f"investor-{i}" for i in range(499)]
 
 
@@ -74,15 +75,15 @@ def server_with(files):
     assert exit_code == 0, "the server didn't stop cleanly"
 
 
-def sign_in(names, held):
-    """Tries each name in turn, keeps those that are let in, and returns how many were."""
+def sign_in(names, held, at_once=1):
+    """Tries each name, keeps those that are let in, and returns how many were."""
     before = len(held)
-    for name in names:
-        client = Client(name)
-        if client.is_let_in():
-            held.append(client)
-        else:
-            client.close()
+    for at in range(0, len(names), at_once):
+        for client in [Client(name) for name in names[at:at + at_once]]:
+            if client.is_let_in():
+                held.append(client)
+            else:
+                client.close()
     return len(held) - before
 
 
@@ -114,6 +115,33 @@ def the_largest_round_fits():
         assert sign_in(INVESTORS + ["ann"], held) == 500
 
 
+def any_crowd_leaves_room(files, bobs, draw):
+    """In each wave, investors race to open a connection for every descriptor, and then some leave.
+
+    Bob already has `bobs` connections, and Ann comes last.
+    """
+    with server_with(files) as held:
+        assert sign_in(["bob"] * bobs, held) == bobs
+        crowd = INVESTORS[:draw.randint(files // 8, len(INVESTORS))]
+        for _ in range(draw.randint(0, 2)):
+            sign_in(draw.choices(crowd, k=files), held, at_once=8)
+            for _ in range(draw.randint(1, len(held) - bobs)):
+                held.pop(draw.randrange(bobs, len(held))).close()
+
+        sign_in(draw.choices(crowd, k=files), held, at_once=8)
+        count = len(held) - bobs
+        assert count > 0, f"with {files} descriptors, no investor was let in"
+        assert sign_in(["ann"] * 16, held, at_once=16) == 16, (
+            f"with {files} descriptors, investors hold {count}, and kept Ann out"
+        )
+        for client in held:
+            assert client.ask("RETRACT") == "ERR not_started\n", f"{client.name} was dropped"
+
+
 one_investor_crowds()
 the_largest_round_fits()
+draw = random.Random(1)
+drawn = [(draw.randint(128, 1024), draw.randint(0, 16)) for _ in range(5)]
+for files, bobs in [(64, 0), (128, 16), (1024, 16)] + drawn:
+    any_crowd_leaves_room(files, bobs, draw)
 sixty_investors_crowd()
