@@ -26,7 +26,8 @@
 8. A command that its sender may give is accepted, unless README.md or src/refusal.stet gives a
    reason to refuse it. It makes the edit that it names, and no other.
 9. A name has one row at most, and only someone with a row is counted as agreeing.
-10. No party can take all the connections, and so keep the others from signing in.
+10. No party can take all the connections, and so keep the others from signing in. No number of
+    signed-in investors can keep a founder from signing in: they leave room for at least 16.
 11. An amount or a percentage is accepted only if it's spelled as README.md says, and is then
     recorded exactly as written.
 12. If the server starts, every token that it was given can sign in, and none is under 16 bytes.
@@ -107,5 +108,8 @@
   that's under it by fewer shares than there are notes may be refused.
 - Commands that are sent together are run and answered one at a time. If their sender hangs up
   without reading the replies, the later ones may not be run.
-- A party may have 16 connections. That limit is for each party, so many together can still fill the
-  server. With 1,024 file descriptors it has room for about 700.
+- Investors can keep each other out: with 1,024 file descriptors, 32 of them with 16 connections
+  each take all that investors may have. With 32 descriptors, no investor fits.
+- The founders share the room that's kept for them, which is 192 connections with 1,024 descriptors.
+  They can be sure of only 16 from an Internet address that most of the investors use too.
+  Connections that aren't signed in can take that room for a while.

@@ -113,8 +113,13 @@ they have a reserve. Eve is sent:
 A request is one line of words. The first is `LOGIN token`, which gets `HELLO name role`. From then
 on the server sends the model whenever the party's view of it changes, or `WAITING` if the round
 hasn't started or they're an investor who isn't in it. In the totals, `issued` is the shares for
-notes and new money together. A party may be signed in on 16 connections at once, and one more gets
-`ERR try_later`, as anyone does if the server is full.
+notes and new money together.
+
+A party may be signed in on 16 connections at once, and one more gets `ERR try_later`, as anyone
+does if the server is full. So does an investor who would take the room that's kept for founders,
+which is 16 connections plus a quarter of all that the server can hold. With 1,024 file descriptors
+it holds 704, and investors may have 512 of those. For more, raise `ulimit -n`. Nobody who is signed
+in is dropped to make room.
 
 | Command | Who | What it does |
 |-|-|-|
@@ -239,6 +244,11 @@ they may see. Reading lines and writing them out are mostly only tested, as the 
   is sent only once the store has confirmed the command. A reply that's been written isn't held back
   while a later command waits for the disk.
 
+**Room for founders** (src/seats.stet)
+- Signed-in investors together hold at most the number of connections that the listener says it has
+  room for, less 16. The count of connections refuses a founder just when they have 16 of their own.
+  That the listener then lets the founder in is only tested.
+
 The program's own arithmetic can't overflow, apart from counters such as the version.
 
 ### Where the proofs stop
@@ -264,7 +274,9 @@ The program's own arithmetic can't overflow, apart from counters such as the ver
   that five parties are sent with a plain version, in src/plain_round.tests.
 - Races, slow readers, that nothing is shown before it's on disk, and that a confirmed change
   survives a crash or a bad disk.
-- That a party may have 16 connections and no more, and so can't fill the server.
+- That an investor may have 16 connections and no more, that 499 investors fit with 1,024 file
+  descriptors, and that a founder still gets 16 when investors have taken all that they may. These
+  tests connect from the server's own machine, and none comes from an Internet address.
 - That the spare cents go to the largest fractions, and on a tie to the earlier row.
 - That the `LAST` line spells the recorded command as above, and is the same after a restart.
 - That a round which was saved before there were sizes or `LAST` lines opens as it was.

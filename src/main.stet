@@ -54,7 +54,8 @@ fn main() {
   system.private_file_modes()  // so that this machine's other users can't read what it saves
   options = cli.read<Options>("funding-round")
   accounts = Accounts.from_env()
-  with saved_state.Store = database.open(), Seats = seats.new() {
+  slots = talk.options.effective_max_connections()
+  with saved_state.Store = database.open(), Seats = seats.new(slots) {
     database.upkeep().run(() => serve(options.listen, accounts))
   }
 }
