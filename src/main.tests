@@ -1293,6 +1293,33 @@ test "sign-ins that race can't take more than a party's 16 connections" {
   })
 }
 
+// ## Logging wrong tokens
+
+fn guess(connection: Str, token: Str) {
+  expect send(connection, "LOGIN {token}") == "ERR bad_token\n"
+  close(connection)
+}
+
+// All that was logged is compared, so it can't hold any of a token. Only the store's line about a
+// new folder is left out, which comes some time after the start.
+fn expect_logged(since: scenarios.Checkpoint, counts: [Int]) {
+  expect since.log_lines().filter(line => not line.starts_with("journal: state wasn't in data"))
+    == counts.map(count => "sign-ins with a wrong token since the server started: {count}")
+}
+
+test "2,000 wrong tokens are logged in four lines, and lock nobody out" {
+  with_server(() => {
+    since = checkpoint()
+    expect log_in("ann") == "HELLO ann founder\nWAITING\n"
+    expect send("stranger", "HI") == "ERR login_first\n"
+    expect_logged(since, [])
+
+    for i in 0..2_000 { guess("guesser", "guess-{i}-0123456789") }
+    expect_logged(since, [1, 10, 100, 1_000])
+    expect model_of("ann") == "WAITING\n"
+  })
+}
+
 // ## Against a plain version
 
 type Step = send(Person, Request) | send_as_ann(Request) | reconnect(Person) | lose_power
