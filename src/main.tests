@@ -1320,6 +1320,61 @@ test "2,000 wrong tokens are logged in four lines, and lock nobody out" {
   })
 }
 
+type Guesses = Int where 1 <= it <= 60
+
+type Knock =
+  | guess(Guesses)
+  | near_miss(Person)
+  | sign_in(Person)
+  | no_login
+  | one_too_many
+  | restart
+
+test "the log counts just the sign-ins that got bad_token since the start" (knocks: [Knock; 8]) {
+  with_server(() => {
+    var since = checkpoint(), count = 0
+    for knock in knocks {
+      match knock {
+        :guess(guesses) => for _ in 0..guesses {
+          guess("guesser", "x".repeat(count + 1))
+          count += 1
+        }
+        :near_miss(who) => {
+          guess("guesser", "{who.name}-0123456789abcdeF")
+          count += 1
+        }
+        :sign_in(who) => expect model_of(who.name) == "WAITING\n"
+        :no_login => for line in ["HI", "LOGIN", "LOGIN a b", "LOGIN {"x".repeat(2_000)}"] {
+          expect send("stranger", line) is "ERR login_first\n" | "ERR line_too_long\n"
+          close("stranger")
+        }
+        :one_too_many => {
+          greetings = List.filled_by(17, i => send("joe {i}", "LOGIN joe-0123456789abcdef"))
+          expect greetings[16] == "ERR try_later\n"
+          for i in 0..17 { close("joe {i}") }
+        }
+        :restart => {
+          send_sigterm()
+          start([])
+          (since, count) = (checkpoint(), 0)
+        }
+      }
+
+      expect_logged(since, [1, 10, 100].filter(power => power <= count))
+    }
+  })
+}
+
+test "guesses that race are each counted once" {
+  with_server(() => {
+    since = checkpoint()
+    simulate(only: [], () => { _ = tasks.map_index(9, i => guess("guesser {i}", "wrong")) })
+    expect_logged(since, [1])
+    guess("guesser", "wrong")
+    expect_logged(since, [1, 10])
+  })
+}
+
 // ## Against a plain version
 
 type Step = send(Person, Request) | send_as_ann(Request) | reconnect(Person) | lose_power
