@@ -39,6 +39,7 @@
     it. It never gives an older one.
 16. The `LAST` line changes no figure, version or agreement.
 17. If a name and its token are swapped in a list that works, the server doesn't start.
+18. The log shows no part of any token.
 
 ## Other rules
 - Investors get exact, live totals, with no names. A proposal with no answer is refused to its
@@ -67,7 +68,8 @@
   investor's, and the server won't start if one is.
 - White space in a token means any of Unicode's, such as a no-break space. The server also won't
   start with a token that has an ASCII control character, isn't UTF-8 or is listed twice.
-- Nothing slows down guesses that come through a proxy, or checks that a token is random.
+- Guesses that come through a proxy are counted in the log, but nothing slows them down, or checks
+  that a token is random. A first line that gets `login_first` or `line_too_long` isn't counted.
 - A round is saved under names and not tokens, so a party who is given a new token keeps their row.
 - A party has one row, which can have shares held, one note and an offer. A backer with two notes
   needs two names.

@@ -35,6 +35,11 @@ Its message names the setting and the rule, and shows none of the value.
 
 Traffic isn't encrypted, so parties on other machines should come through a TLS proxy or SSH.
 
+The server counts the sign-ins that get `ERR bad_token`. It logs the count to standard error at the
+1st, the 10th, the 100th and each later power of ten, with no part of any token:
+
+    sign-ins with a wrong token since the server started: 100
+
 Ann connects, as with `nc 127.0.0.1 9000`, and sets the round up. Eve is an early backer, who put in
 $1M at a 20% discount or a $5M cap.
 
@@ -277,6 +282,7 @@ The program's own arithmetic can't overflow, apart from counters such as the ver
 - That an investor may have 16 connections and no more, that 499 investors fit with 1,024 file
   descriptors, and that a founder still gets 16 when investors have taken all that they may. These
   tests connect from the server's own machine, and none comes from an Internet address.
+- That wrong tokens are counted and logged as above.
 - That the spare cents go to the largest fractions, and on a tie to the earlier row.
 - That the `LAST` line spells the recorded command as above, and is the same after a restart.
 - That a round which was saved before there were sizes or `LAST` lines opens as it was.

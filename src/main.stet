@@ -17,6 +17,7 @@ import ./round
 import ./seats { Seats }
 import ./state { database }
 import ./talk
+import ./wrong_tokens { WrongTokens }
 
 // The claims in talk.stet cover every way to see or change the round.
 claim never uses talk.follow_round except [talk.handle_connection]
@@ -55,7 +56,9 @@ fn main() {
   options = cli.read<Options>("funding-round")
   accounts = Accounts.from_env()
   slots = talk.options.effective_max_connections()
-  with saved_state.Store = database.open(), Seats = seats.new(slots) {
+  with saved_state.Store = database.open(),
+      Seats = seats.new(slots),
+      WrongTokens = wrong_tokens.new() {
     database.upkeep().run(() => serve(options.listen, accounts))
   }
 }

@@ -11,6 +11,7 @@ import ./report
 import ./requests
 import ./seats { Seats }
 import ./state { database, State }
+import ./wrong_tokens
 
 const max_line_size = 1_024
 
@@ -36,7 +37,10 @@ pub fn handle_connection(edit connection: listener.Connection, accounts: Account
       connection.send("HELLO {caller.name} {caller.role.name}\n")
       follow_round(edit connection, caller)
     }
-    :invalid => connection.send("ERR bad_token\n")
+    :invalid => {
+      wrong_tokens.record()
+      connection.send("ERR bad_token\n")
+    }
     :try_later => connection.send("ERR try_later\n")
   }
 }
