@@ -1,12 +1,7 @@
 # Notes
 
 ## Open questions about the spec
-- Should investors be sent more `LAST` lines than they are? The ticket that added the line gives it
-  to every model, but `LAST ivy INVEST 3500000.00` would send Eve another's offer, against rule 5
-  and SPEC.md. So an investor's model has no `LAST` line when the command was about another party's
-  row. It also has none when another investor moved the valuation or the pool, since the name would
-  tell them who else has a row. If investors may know each other's names, that second case could be
-  shown, as could `ADD` and `REMOVE`.
+None.
 
 ## Rules that must always hold
 1. The whole shares in the rows and the staff pool add up exactly to the company's total.
@@ -42,8 +37,8 @@
 18. The log shows no part of any token.
 
 ## Other rules
-- Investors get exact, live totals, with no names. A proposal with no answer is refused to its
-  sender alone, and nobody else is told of it.
+- Investors don't learn each other's names, even from a `LAST` line. They get exact, live totals. A
+  proposal with no answer is refused to its sender alone, and nobody else is told of it.
 - Who may change what is as in README.md's table. A founder can't turn down one party's offer or
   lock the terms.
 - Who is sent a `LAST` line goes by the role that its sender had when they sent the command, and the
@@ -104,6 +99,20 @@
 - With no size, one investor can block a pool by offering a trillion dollars. With a size, the same
   offer can block `SIZE none`. They can also keep clearing everyone's agreement. A founder can only
   remove them, which forgets their note.
+- Any investor with a row can reprice a round that everyone has agreed to, even with no offer of
+  their own. Founders are told who did it, and the other investors aren't.
+- A backer with a pro rata right can take most of another's reserve. Lowering the valuation gives
+  their note more shares and so raises their pro rata amount, which is handed out first.
+- With few shares, rounding can wipe out a note or swell the pool. After `START 8000000 100`, a note
+  of $50,000 at a 20% discount converts into no shares. After `START 8000000 1`, `POOL 10` gives the
+  staff half the company.
+- How long a reply takes hints at how many notes there are. A hundred add about 30 microseconds.
+- A name's next holder gets its row and its agreement, which also still counts while the name has no
+  token. So changing a leaked token doesn't take back an agreement that was given with it.
+- Restoring a copy of the data folder uses version numbers again, so an `AGREE` that's resent may
+  count for other terms.
+- A mistyped `DATA` starts an empty round, and only the log warns of it. With `DATA_THERE=1` the
+  server refuses to start instead.
 - An investor with no row can tell whether the round has started, since `not_started` then gives way
   to `forbidden`.
 - The limit of a trillion shares also counts the fractions that notes lose by rounding, so a total

@@ -1,4 +1,7 @@
 # Reviews
+The owner has decided all the cases below. Cases 8 and 9 of the first review are fixed, as are 7 and
+8 of the second, and the guesses in its case 3 are now logged. The rest stay as built, and NOTES.md
+gives them.
 
 ## 2027-01-07, at fc23dfd
 **No bug found.**
