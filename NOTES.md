@@ -1,7 +1,10 @@
 # Notes
 
 ## Open questions about the spec
-None.
+- Is it enough that the founders share one room? It's 192 connections with 1,024 file descriptors,
+  so twelve founders with 16 each could use it up and leave a thirteenth out. From an Internet
+  address that most of the investors use too, they can be sure of only 16. Keeping 16 for each
+  founder would close that gap, but a long list of founders would then leave no room for investors.
 
 ## Rules that must always hold
 1. The whole shares in the rows and the staff pool add up exactly to the company's total.
@@ -78,6 +81,9 @@ None.
 - Full agreement doesn't lock the round. A later change clears it like any other.
 - If a note's discount and cap give the same price, its row says `by=discount`.
 - A client that reads slowly skips to the latest model, so it may not see every version.
+- Investors' connections go to whoever comes first. With 1,024 file descriptors, 32 investors with
+  16 each keep the other investors out, and with 32 descriptors no investor fits.
+- A connection that isn't signed in can use the founders' room, until it times out or is closed.
 - A signed-in connection may stay silent for good. Blank lines from it are ignored. But it's closed,
   with no message, if it takes 30 seconds over a line, or leaves the server unable to send for 60.
 
@@ -119,8 +125,3 @@ None.
   that's under it by fewer shares than there are notes may be refused.
 - Commands that are sent together are run and answered one at a time. If their sender hangs up
   without reading the replies, the later ones may not be run.
-- Investors can keep each other out: with 1,024 file descriptors, 32 of them with 16 connections
-  each take all that investors may have. With 32 descriptors, no investor fits.
-- The founders share the room that's kept for them, which is 192 connections with 1,024 descriptors.
-  They can be sure of only 16 from an Internet address that most of the investors use too.
-  Connections that aren't signed in can take that room for a while.

@@ -250,9 +250,9 @@ they may see. Reading lines and writing them out are mostly only tested, as the 
   while a later command waits for the disk.
 
 **Room for founders** (src/seats.stet)
-- Signed-in investors together hold at most the number of connections that the listener says it has
-  room for, less 16. The count of connections refuses a founder just when they have 16 of their own.
-  That the listener then lets the founder in is only tested.
+- Investors together are never given any of the last 16 places that the listener says it has. A
+  founder is refused a place just when they have 16 of their own. That each signed-in connection
+  holds a place, and that the listener lets the founder connect, are only tested.
 
 The program's own arithmetic can't overflow, apart from counters such as the version.
 
