@@ -1,11 +1,5 @@
 # Notes
 
-## Open questions about the spec
-- Is it enough that the founders share one room? It's 192 connections with 1,024 file descriptors,
-  so twelve founders with 16 each could use it up and leave a thirteenth out. From an Internet
-  address that most of the investors use too, they can be sure of only 16. Keeping 16 for each
-  founder would close that gap, but a long list of founders would then leave no room for investors.
-
 ## Rules that must always hold
 1. The whole shares in the rows and the staff pool add up exactly to the company's total.
 2. Each early backer gets the better of their discount and their cap.
@@ -81,9 +75,6 @@
 - Full agreement doesn't lock the round. A later change clears it like any other.
 - If a note's discount and cap give the same price, its row says `by=discount`.
 - A client that reads slowly skips to the latest model, so it may not see every version.
-- Investors' connections go to whoever comes first. With 1,024 file descriptors, 32 investors with
-  16 each keep the other investors out, and with 32 descriptors no investor fits.
-- A connection that isn't signed in can use the founders' room, until it times out or is closed.
 - A signed-in connection may stay silent for good. Blank lines from it are ignored. But it's closed,
   with no message, if it takes 30 seconds over a line, or leaves the server unable to send for 60.
 
@@ -125,3 +116,9 @@
   that's under it by fewer shares than there are notes may be refused.
 - Commands that are sent together are run and answered one at a time. If their sender hangs up
   without reading the replies, the later ones may not be run.
+- The founders share one room. It's 192 connections with 1,024 file descriptors, so twelve founders
+  with 16 each could use it up and leave a thirteenth out. From an Internet address that most of the
+  investors use too, they can be sure of only 16.
+- Investors' connections go to whoever comes first. With 1,024 file descriptors, 32 investors with
+  16 each keep the other investors out, and with 32 descriptors no investor fits.
+- A connection that isn't signed in can use the founders' room, until it times out or is closed.
