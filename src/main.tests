@@ -28,7 +28,21 @@ fn send(connection: Str, line: Str) -> Text {
 
 fn receive(connection: Str) -> Text { write_bytes(connection, "", 1s).bytes().utf8_lossy() }
 
-fn log_in(name: Str) -> Text { send(name, "LOGIN {name}-0123456789abcdef") }
+fn token_of(name: Str) -> Text { "{name}-0123456789abcdef" }
+
+// Returns all that the server answers. The connection and the token are the party's own, unless
+// others are given.
+fn log_in(name: Str, connection: Str? = none, token: Str? = none) -> Text {
+  send(connection else name, "LOGIN {token else token_of(name)}")
+}
+
+// What a party is sent after HELLO if they sign in now, on a connection that's then closed.
+fn model_of(name: Str) -> Text {
+  answer = log_in(name, connection: "visitor")
+  close("visitor")
+  expect answer.starts_with("HELLO {name} ")
+  answer.cut('\n').1 else panic("a greeting has a line")
+}
 
 // Sends a command, and returns its reply without any figures that came before or after it.
 fn ask(connection: Str, command: Str) -> Text {
@@ -272,13 +286,6 @@ test "a change that can't be solved is refused, and nobody is sent anything" {
   })
 }
 
-// What a founder who connects now is sent.
-fn founders_view() -> Text {
-  view = log_in("bob")
-  close("bob")
-  view
-}
-
 test "founders see who has agreed, and an investor sees how many have" {
   with_server(() => {
     open_round()
@@ -286,7 +293,7 @@ test "founders see who has agreed, and an investor sees how many have" {
     expect send("eve", "AGREE 3") == "OK 3\n"
     seen_by_ivy = receive("ivy")
     expect seen_by_ivy.contains("agreed=no\n") and seen_by_ivy.contains("agreed=1/3\n")
-    rows = founders_view().lines().filter_map(line => Text(try line.strip_prefix("ROW ")))
+    rows = model_of("bob").lines().filter_map(line => Text(try line.strip_prefix("ROW ")))
     expect rows.map(row => row.ends_with("agreed=yes")) == [false, true, false]
 
     expect ask("eve", "RETRACT") == "OK 3"
@@ -298,7 +305,7 @@ test "every kind of change clears everyone's agreement" {
   with_server(() => {
     open_round()
     for name in ["ann", "eve", "ivy"] { expect ask(name, "AGREE 3") == "OK 3" }
-    expect founders_view().contains("agreed=3/3")
+    expect model_of("bob").contains("agreed=3/3")
 
     change = each(
       "VALUATION 9",
@@ -314,7 +321,7 @@ test "every kind of change clears everyone's agreement" {
     )
     expect ask("ann", change) == "OK 4"
     expect receive("eve").contains("agreed=0/")
-    expect not founders_view().contains("agreed=yes")
+    expect not model_of("bob").contains("agreed=yes")
   })
 }
 
@@ -324,12 +331,12 @@ test "agreement outlasts a command that changes nothing, but not a change that's
     expect ask("eve", "AGREE 3") == "OK 3"
     expect ask("ann", "VALUATION 8000000.00") == "OK 3"
     expect ask("ann", "REMOVE ann") == "ERR no_shares_held"
-    expect founders_view().contains("agreed=1/3")
+    expect model_of("bob").contains("agreed=1/3")
 
     expect ask("ann", "POOL 5") == "OK 4"
     expect ask("ann", "POOL 0") == "OK 5"
     for version in [3, 4, 6] { expect ask("eve", "AGREE {version}") == "ERR wrong_version" }
-    expect founders_view().contains("agreed=0/3")
+    expect model_of("bob").contains("agreed=0/3")
   })
 }
 
@@ -353,7 +360,7 @@ test "an agreement that races with a change never counts for the new terms" {
 
     expect agreement is "OK 3" | "ERR wrong_version"
     expect change == "OK 4"
-    expect founders_view().contains("agreed=0/3")
+    expect model_of("bob").contains("agreed=0/3")
   })
 }
 
@@ -365,7 +372,7 @@ test "a connection that doesn't begin with a good token is closed" {
       ("LOGIN ann", "ERR bad_token\n"),
       ("LOGIN {"x".repeat(2_000)}", "ERR line_too_long\n"),
     )
-    reply = write_bytes("stranger", "{first_line}\nLOGIN ann-0123456789abcdef\n", 1s)
+    reply = write_bytes("stranger", "{first_line}\nLOGIN {token_of("ann")}\n", 1s)
     expect reply.bytes().utf8_lossy() == refusal
     expect reply.is_closed()
   })
@@ -401,7 +408,7 @@ fn open_example_round() {
 test "an amount that could be misread is refused, and changes nothing" {
   with_server(() => {
     open_example_round()
-    before = founders_view()
+    before = model_of("bob")
     expect before.contains("version=6 valuation=11500000.00 pool=10.00 raised=3500000.00 ")
     expect before.contains(" agreed=1/3\n")
 
@@ -419,7 +426,7 @@ test "an amount that could be misread is refused, and changes nothing" {
       "START 900.000 100",
     ]
     for command in commands { expect send("ann", command) == "ERR bad_arguments\n" }
-    expect founders_view() == before
+    expect model_of("bob") == before
 
     // Both are still signed in.
     for name in ["ann", "ivy"] { expect send(name, "POOL 10") == "OK 6\n" }
@@ -433,7 +440,7 @@ test "an amount may have leading zeros, and one or two decimal places" {
       expect send("ivy", "INVEST {amount}") == "OK 6\n"
     }
 
-    expect founders_view().contains(" invested=3500000.00 bought=3500000 agreed=yes\n")
+    expect model_of("bob").contains(" invested=3500000.00 bought=3500000 agreed=yes\n")
     reply = send("ivy", "INVEST 250000.5")
     expect reply.starts_with("OK 7\n") and reply.contains(" raised=250000.50 ")
     expect reply.contains(" agreed=0/3\n")
@@ -449,7 +456,7 @@ test "a percentage has at most two digits before its point, so half an amount ca
       expect send("ann", command) == "ERR bad_arguments\n"
     }
 
-    expect founders_view().contains("MODEL version=2 ")
+    expect model_of("bob").contains("MODEL version=2 ")
     expect_change(
       "ann",
       "NOTE joe 0250000 05 05000000",
@@ -516,7 +523,7 @@ test "a token of 16 or 1,000 bytes signs in, and so does one that's listed in JS
   with_new_machine(() => {
     token = each(Text("0123456789abcdef"), "a".repeat(1_000))
     start(["FOUNDERS=ann:{token}", `INVESTORS={"ivy-0123456789abcdef":"ivy"}`])
-    expect send("ann", "LOGIN {token}") == "HELLO ann founder\nWAITING\n"
+    expect log_in("ann", token: token) == "HELLO ann founder\nWAITING\n"
     expect log_in("ivy") == "HELLO ivy investor\nWAITING\n"
   })
 }
@@ -555,7 +562,7 @@ fn expect_starts_just_if(is_fit: Bool, token: Str) {
 
     start(["{setting}={list}"])
     for (name, given) in parties {
-      expect send(name, "LOGIN {given}\r") == "HELLO {name} {role}\nWAITING\n"
+      expect log_in(name, token: "{given}\r") == "HELLO {name} {role}\nWAITING\n"
     }
   })
 }
@@ -594,7 +601,7 @@ test "a name may have 16 bytes or more if its token isn't a valid name" {
       ("northwind-ventures", "0123456789abcdef0123456789abcdef0", ListForm.json),
     )
     start(["INVESTORS={write_list([(name, token)], form)}"])
-    expect send(name, "LOGIN {token}") == "HELLO {name} investor\nWAITING\n"
+    expect log_in(name, token: token) == "HELLO {name} investor\nWAITING\n"
   })
 }
 
@@ -604,7 +611,7 @@ fn starts_with_pair(name: Str, token: Str, form: ListForm) -> Bool {
   start(["INVESTORS={write_list([("lee", "lee-0123456789abcdef"), (name, token)], form)}"])
   if since.exit_codes() == [2] { return false }
 
-  expect send(name, "LOGIN {token}") == "HELLO {name} investor\nWAITING\n"
+  expect log_in(name, token: token) == "HELLO {name} investor\nWAITING\n"
   close(name)
   send_sigterm()
   true
@@ -632,7 +639,7 @@ test "a token may have a colon only in JSON, so a semicolon can't pass for a com
     expect_refused("FOUNDERS", "ann:ann-0123456789abcdef;bob:bob-0123456789abcdef", colon_rule)
 
     start(["FOUNDERS=ann:ann-0123456789abcdef", `INVESTORS={"0123456789:abcdef":"ivy"}`])
-    expect send("ivy", "LOGIN 0123456789:abcdef") == "HELLO ivy investor\nWAITING\n"
+    expect log_in("ivy", token: "0123456789:abcdef") == "HELLO ivy investor\nWAITING\n"
   })
 }
 
@@ -669,12 +676,13 @@ test "the server doesn't start with a list whose tokens can't be read" {
 test "a party who is given a new token finds the round as they left it" {
   with_server(() => {
     open_example_round()
-    before = send("before", "LOGIN ann-0123456789abcdef")
+    before = log_in("ann", connection: "before")
     send_sigterm()
     expect_refused("FOUNDERS", "ann:4821", token_rule)
 
     start(["FOUNDERS=ann:fedcba9876543210"])
-    expect before.contains("version=6") and send("after", "LOGIN fedcba9876543210") == before
+    expect before.contains("version=6")
+    expect log_in("ann", connection: "after", token: "fedcba9876543210") == before
   })
 }
 
@@ -723,7 +731,7 @@ test "after a restart, the settings decide who signs in and what they see" {
 test "a second LOGIN doesn't change who a connection is for" {
   with_server(() => {
     open_round()
-    reply = write_bytes("eve", "LOGIN ann-0123456789abcdef\nREMOVE ivy\n", 1s)
+    reply = write_bytes("eve", "LOGIN {token_of("ann")}\nREMOVE ivy\n", 1s)
     expect reply.bytes() == "ERR unknown_command\n" and reply.is_closed()
     expect receive("ann") == ""
   })
@@ -754,14 +762,14 @@ test "parties who change the terms at once lose none of each other's changes" {
     })
 
     expect replies.sorted() == ["OK 4", "OK 5", "OK 6"]
-    expect founders_view().contains("version=6 valuation=8000000.00 pool=0.00 raised=3000000.00")
+    expect model_of("bob").contains("version=6 valuation=8000000.00 pool=0.00 raised=3000000.00")
   })
 }
 
 test "an investor who is removed as they invest and agree leaves nothing behind" {
   with_server(() => {
     open_round()
-    _ = send("eve's phone", "LOGIN eve-0123456789abcdef")
+    _ = log_in("eve", connection: "eve's phone")
     (removal, offer, agreement) = simulate(only: [], () => {
       tasks.all(
         () => ask("ann", "REMOVE eve"),
@@ -773,7 +781,7 @@ test "an investor who is removed as they invest and agree leaves nothing behind"
     expect (removal, offer) is ("OK 4", "ERR forbidden") | ("OK 5", "OK 4")
     expect agreement is "OK 3" | "ERR forbidden"
       or (agreement, offer) is ("ERR wrong_version", "OK 4")
-    view = founders_view()
+    view = model_of("bob")
     expect row_names(view) == ["ann", "ivy"]
     expect view.contains(" raised=0.00 ") and view.contains(" agreed=0/2\n")
   })
@@ -812,7 +820,7 @@ test "a change isn't confirmed or shown while the disk is still syncing it" {
     set_disk_fault(:slow(4s))
     expect write_bytes("ann", "POOL 5\n", 500ms).bytes() == ""
     expect receive("eve") == ""
-    expect founders_view().contains("MODEL version=3 ")
+    expect model_of("bob").contains("MODEL version=3 ")
 
     expect write_bytes("ann", "", 20s).bytes().starts_with("OK 4\nMODEL version=4 ")
     expect receive("eve").starts_with("MODEL version=4 ")
@@ -835,7 +843,7 @@ test "whatever fails, a change is saved with its agreements cleared, or not at a
     expect ask("eve", "AGREE 3") == "OK 3"
     reply = simulate(() => ask("ann", "POOL 5"))
 
-    view = founders_view()
+    view = model_of("bob")
     if view.contains("version=4 valuation=8000000.00 pool=5.00") {
       expect view.contains("agreed=0/3") and reply != "ERR not_saved"
       expect last_lines(view) == ["LAST ann POOL 5.00"]
@@ -861,7 +869,7 @@ test "a shutdown doesn't wait for a party who is only listening" {
 
 // A party's line in a founder's view.
 fn row_of(name: Str) -> Text {
-  founders_view().lines().first_where(line => line.starts_with("ROW {name} "))
+  model_of("bob").lines().first_where(line => line.starts_with("ROW {name} "))
     else panic("{name} has no row")
 }
 
@@ -875,7 +883,7 @@ fn investors_field(field: Str) -> List<Text> {
 // Each of the next functions carries on from the one before, starting from the example round.
 fn offer_more_than_the_size() {
   expect ask("ann", "SIZE 3500000") == "OK 7"
-  expect founders_view().contains(" agreed=0/3\n")
+  expect model_of("bob").contains(" agreed=0/3\n")
   expect ask("ann", "ADD joe") == "OK 8"
   _ = log_in("joe")
   expect send("joe", "INVEST 1500000") == """
@@ -918,14 +926,14 @@ fn reserve_and_offer_too_much() {
 
   expect ask("ann", "RESERVE joe 0") == "OK 14"
   expect ask("joe", "INVEST 1000000000000") == "OK 15"
-  expect founders_view().contains(" price=1.000000 size=3500000.00 offered=1000004500000.00\n")
+  expect model_of("bob").contains(" price=1.000000 size=3500000.00 offered=1000004500000.00\n")
   expect investors_field("invested") == ["718750.00", "2562500.00", "218750.00"]
   expect row_of("joe").ends_with(" offered=1000000000000.00")
 }
 
 fn change_nothing_and_restart() {
   expect ask("ivy", "AGREE 15") == "OK 15"
-  before = founders_view()
+  before = model_of("bob")
   expect before.contains(" agreed=1/4\n")
 
   expect ask("ann", "SIZE none") == "ERR oversubscribed"
@@ -942,10 +950,10 @@ fn change_nothing_and_restart() {
     expect ask("ivy", command) == "ERR forbidden"
   }
 
-  expect founders_view() == before
+  expect model_of("bob") == before
   send_sigterm()
   start([])
-  expect founders_view() == before
+  expect model_of("bob") == before
   for name in ["ann", "joe"] {
     close(name)
     _ = log_in(name)
@@ -955,7 +963,7 @@ fn change_nothing_and_restart() {
 fn make_room_and_remove_the_size() {
   expect ask("joe", "INVEST 0") == "OK 16"
   expect ask("ann", "SIZE 6000000") == "OK 17"
-  expect founders_view()
+  expect model_of("bob")
     .contains(" raised=4500000.00 price=0.990000 size=6000000.00 offered=4500000.00\n")
   expect investors_field("invested") == ["1000000.00", "3500000.00", "0.00"]
   expect investors_field("bought") == ["1010101", "3535353", "0"]
@@ -964,7 +972,7 @@ fn make_room_and_remove_the_size() {
   shares = investors_field("shares")
   expect ask("ann", "SIZE none") == "OK 18"
   expect investors_field("shares") == shares and row_of("ann").contains(" shares=8000000 ")
-  expect not founders_view().contains("size=") and not founders_view().contains("offered=")
+  expect not model_of("bob").contains("size=") and not model_of("bob").contains("offered=")
   expect row_of("eve").ends_with(" at=0.500000 prorata=900000.00")
   expect row_of("ivy").ends_with(" agreed=no reserved=2500000.00")
 }
@@ -998,7 +1006,7 @@ test "a spare cent goes to the earliest row, and not to the earliest offer" {
     for name in ["eve", "ivy", "joe"] { expect ask(name, "INVEST 50").starts_with("OK") }
     expect investors_field("invested") == ["33.33", "33.33", "33.34"]
     expect investors_field("bought") == ["33", "33", "33"]
-    expect founders_view().contains(" raised=100.00 ")
+    expect model_of("bob").contains(" raised=100.00 ")
   })
 }
 
@@ -1043,13 +1051,6 @@ test "offers that race with a size are all kept, and shared out the same in any 
 
 fn last_lines(text: Str) -> List<Text> {
   text.lines().filter(line => line.starts_with("LAST")).map(line => Text(line))
-}
-
-// What someone is sent if they sign in now, on another connection.
-fn model_of(name: Str) -> Text {
-  greeting = send("visitor", "LOGIN {name}-0123456789abcdef")
-  close("visitor")
-  greeting.cut('\n').1 else panic("a greeting has a line")
 }
 
 fn expect_last(names: [Str], line: Str) {
@@ -1264,7 +1265,7 @@ test "a party is let in just when they have under 16 connections open" (visits: 
       match visit {
         :arrive(who, count) => for i in 0..count {
           connection = "{who.name} {at}.{i}"
-          reply = write_bytes(connection, "LOGIN {who.name}-0123456789abcdef\n", 1s)
+          reply = write_bytes(connection, "LOGIN {token_of(who.name)}\n", 1s)
           greeting = reply.bytes().utf8_lossy()
           if open[Int(who)].size < 16 {
             expect greeting.starts_with("HELLO {who.name} ")
@@ -1285,7 +1286,7 @@ test "a party is let in just when they have under 16 connections open" (visits: 
 test "sign-ins that race can't take more than a party's 16 connections" {
   with_server(() => {
     greetings = simulate(only: [], () => {
-      tasks.map_index(18, i => send("joe {i}", "LOGIN joe-0123456789abcdef"))
+      tasks.map_index(18, i => log_in("joe", connection: "joe {i}"))
     })
 
     expect greetings.count(greeting => greeting.starts_with("HELLO")) == 16
@@ -1296,7 +1297,7 @@ test "sign-ins that race can't take more than a party's 16 connections" {
 // ## Logging wrong tokens
 
 fn guess(connection: Str, token: Str) {
-  expect send(connection, "LOGIN {token}") == "ERR bad_token\n"
+  expect log_in(connection, token: token) == "ERR bad_token\n"
   close(connection)
 }
 
@@ -1349,7 +1350,7 @@ test "the log counts just the sign-ins that got bad_token since the start" (knoc
           close("stranger")
         }
         :one_too_many => {
-          greetings = List.filled_by(17, i => send("joe {i}", "LOGIN joe-0123456789abcdef"))
+          greetings = List.filled_by(17, i => log_in("joe", connection: "joe {i}"))
           expect greetings[16] == "ERR try_later\n"
           for i in 0..17 { close("joe {i}") }
         }
