@@ -10,6 +10,8 @@ import ./plain_round { Person, PlainRound, Request }
 
 with scenarios
 
+// ## Starting the server
+
 const settings: List<Text> = [
   "--listen",
   "127.0.0.1:8090",
@@ -17,38 +19,110 @@ const settings: List<Text> = [
   "INVESTORS=eve:eve-0123456789abcdef,ivy:ivy-0123456789abcdef,joe:joe-0123456789abcdef",
 ]
 
-fn with_server(scenario: fn()) {
+pub fn with_server(scenario: fn()) {
   scenarios.run(main, settings: settings.map(setting => setting[..]), scenario)
 }
 
+// Like `with_server`, but the server hasn't been started yet.
+pub fn with_new_machine(scenario: fn()) {
+  scenarios.run(main, autostart: false, settings: settings.map(setting => setting[..]), scenario)
+}
+
+// The journal that the last release without sizes left after README.md's example round and Ivy's
+// AGREE 6, less the zeros that pad it.
+pub const unsized_round: [(Str, [u8])] = embed "../test/unsized_round/"
+
+// The same, from the last release without LAST lines.
+pub const round_without_last: [(Str, [u8])] = embed "../test/round_without_last/"
+
+pub fn start_on(journal: [(Str, [u8])]) {
+  for (name, contents) in journal { scenarios.write_file("data/{name}", contents) }
+  start([])
+}
+
+// ## Talking to it
+
 // Sends a line on the named connection, and returns all that has arrived since the last call.
-fn send(connection: Str, line: Str) -> Text {
+pub fn send(connection: Str, line: Str) -> Text {
   write_bytes(connection, "{line}\n", 10s).bytes().utf8_lossy()
 }
 
-fn receive(connection: Str) -> Text { write_bytes(connection, "", 1s).bytes().utf8_lossy() }
+pub fn receive(connection: Str) -> Text { write_bytes(connection, "", 1s).bytes().utf8_lossy() }
 
-fn token_of(name: Str) -> Text { "{name}-0123456789abcdef" }
+// Sends a command, and returns its reply without any figures that came before or after it.
+pub fn ask(connection: Str, command: Str) -> Text {
+  lines = send(connection, command).lines().map(line => Text(line))
+  lines.filter(line => line.starts_with("OK") or line.starts_with("ERR")).join("\n")
+}
+
+pub fn token_of(name: Str) -> Text { "{name}-0123456789abcdef" }
 
 // Returns all that the server answers. The connection and the token are the party's own, unless
 // others are given.
-fn log_in(name: Str, connection: Str? = none, token: Str? = none) -> Text {
+pub fn log_in(name: Str, connection: Str? = none, token: Str? = none) -> Text {
   send(connection else name, "LOGIN {token else token_of(name)}")
 }
 
+// ## Reading a model
+
 // What a party is sent after HELLO if they sign in now, on a connection that's then closed.
-fn model_of(name: Str) -> Text {
+pub fn model_of(name: Str) -> Text {
   answer = log_in(name, connection: "visitor")
   close("visitor")
   expect answer.starts_with("HELLO {name} ")
   answer.cut('\n').1 else panic("a greeting has a line")
 }
 
-// Sends a command, and returns its reply without any figures that came before or after it.
-fn ask(connection: Str, command: Str) -> Text {
-  lines = send(connection, command).lines().map(line => Text(line))
-  lines.filter(line => line.starts_with("OK") or line.starts_with("ERR")).join("\n")
+// The names on the rows in what a client was sent.
+pub fn row_names(text: Str) -> List<Text> {
+  text.lines().filter_map(line => Text((try line.strip_prefix("ROW ")).cut(' ').0))
 }
+
+// A party's line in a founder's view.
+pub fn row_of(name: Str) -> Text {
+  model_of("bob").lines().first_where(line => line.starts_with("ROW {name} "))
+    else panic("{name} has no row")
+}
+
+pub fn last_lines(text: Str) -> List<Text> {
+  text.lines().filter(line => line.starts_with("LAST")).map(line => Text(line))
+}
+
+// Sends a command that makes this version, and expects the sender's new model to have the line.
+pub fn expect_change(sender: Str, command: Str, version: Int, line: Str) {
+  _ = receive(sender)
+  answer = send(sender, command)
+  expect answer.starts_with("OK {version}\nMODEL version={version} ")
+  expect last_lines(answer) == [line] and answer.ends_with("\n{line}\nEND\n")
+}
+
+// ## Rounds to start from
+
+// Ann starts a round with 600 shares, and adds Eve and Ivy. All three are left signed in.
+pub fn open_round() {
+  for name in ["ann", "eve", "ivy"] { _ = log_in(name) }
+  expect ask("ann", "START 8000000 600") == "OK 1"
+  expect ask("ann", "ADD eve") == "OK 2"
+  expect ask("ann", "ADD ivy") == "OK 3"
+  for name in ["eve", "ivy"] { _ = receive(name) }
+}
+
+// README.md's example round, once Ivy has agreed to it. She and Ann are left signed in.
+pub fn open_example_round() {
+  for name in ["ann", "ivy"] { _ = log_in(name) }
+  commands = [
+    "START 11500000 8000000",
+    "ADD eve",
+    "NOTE eve 1000000 20 5000000",
+    "ADD ivy",
+    "POOL 10",
+  ]
+  for at, command in commands { expect ask("ann", command) == "OK {at + 1}" }
+  for command in ["INVEST 3500000", "AGREE 6"] { expect ask("ivy", command) == "OK 6" }
+  _ = receive("ann")
+}
+
+// ## Tests
 
 test "a founder starts the round, and the other founder is sent it" {
   with_server(() => {
@@ -70,20 +144,6 @@ test "a founder starts the round, and the other founder is sent it" {
     expect receive("eve") == ""
     expect ask("bob", "START 5 5") == "ERR already_started"
   })
-}
-
-// Ann starts a round with 600 shares, and adds Eve and Ivy. All three are left signed in.
-fn open_round() {
-  for name in ["ann", "eve", "ivy"] { _ = log_in(name) }
-  expect ask("ann", "START 8000000 600") == "OK 1"
-  expect ask("ann", "ADD eve") == "OK 2"
-  expect ask("ann", "ADD ivy") == "OK 3"
-  for name in ["eve", "ivy"] { _ = receive(name) }
-}
-
-// The names on the rows in what a client was sent.
-fn row_names(text: Str) -> List<Text> {
-  text.lines().filter_map(line => Text((try line.strip_prefix("ROW ")).cut(' ').0))
 }
 
 test "a founder is sent every row, and an investor only their own" {
@@ -390,21 +450,6 @@ test "a bad argument is refused, and a line that isn't a command closes the conn
   })
 }
 
-// README.md's example round, once Ivy has agreed to it. She and Ann are left signed in.
-fn open_example_round() {
-  for name in ["ann", "ivy"] { _ = log_in(name) }
-  commands = [
-    "START 11500000 8000000",
-    "ADD eve",
-    "NOTE eve 1000000 20 5000000",
-    "ADD ivy",
-    "POOL 10",
-  ]
-  for at, command in commands { expect ask("ann", command) == "OK {at + 1}" }
-  for command in ["INVEST 3500000", "AGREE 6"] { expect ask("ivy", command) == "OK 6" }
-  _ = receive("ann")
-}
-
 test "an amount that could be misread is refused, and changes nothing" {
   with_server(() => {
     open_example_round()
@@ -476,11 +521,6 @@ test "the server doesn't start if a token could stand for two parties, or a name
     start(["INVESTORS={investors}"])
     expect since.exit_codes() == [2]
   })
-}
-
-// Like `with_server`, but the server hasn't been started yet.
-fn with_new_machine(scenario: fn()) {
-  scenarios.run(main, autostart: false, settings: settings.map(setting => setting[..]), scenario)
 }
 
 const token_rule = "each token has to be 16 to 1,000 bytes long, with no white space in it"
@@ -686,18 +726,6 @@ test "a party who is given a new token finds the round as they left it" {
   })
 }
 
-// The journal that the last release without sizes left after README.md's example round and Ivy's
-// AGREE 6, less the zeros that pad it.
-const unsized_round: [(Str, [u8])] = embed "../test/unsized_round/"
-
-// The same, from the last release without LAST lines.
-const round_without_last: [(Str, [u8])] = embed "../test/round_without_last/"
-
-fn start_on(journal: [(Str, [u8])]) {
-  for (name, contents) in journal { scenarios.write_file("data/{name}", contents) }
-  start([])
-}
-
 test "a round that an earlier release saved keeps its figures, version and agreements" {
   with_new_machine(() => {
     start_on(each(unsized_round, round_without_last))
@@ -866,12 +894,6 @@ test "a shutdown doesn't wait for a party who is only listening" {
 }
 
 // ## Sizing the round, and sharing it out
-
-// A party's line in a founder's view.
-fn row_of(name: Str) -> Text {
-  model_of("bob").lines().first_where(line => line.starts_with("ROW {name} "))
-    else panic("{name} has no row")
-}
 
 // One field of Eve's, Ivy's and Joe's rows.
 fn investors_field(field: Str) -> List<Text> {
@@ -1049,20 +1071,8 @@ test "offers that race with a size are all kept, and shared out the same in any 
 
 // ## Saying what the last change was
 
-fn last_lines(text: Str) -> List<Text> {
-  text.lines().filter(line => line.starts_with("LAST")).map(line => Text(line))
-}
-
 fn expect_last(names: [Str], line: Str) {
   for name in names { expect last_lines(model_of(name)) == [line] }
-}
-
-// Sends a command that makes this version, and expects the sender's new model to have the line.
-fn expect_change(sender: Str, command: Str, version: Int, line: Str) {
-  _ = receive(sender)
-  answer = send(sender, command)
-  expect answer.starts_with("OK {version}\nMODEL version={version} ")
-  expect last_lines(answer) == [line] and answer.ends_with("\n{line}\nEND\n")
 }
 
 // Each of the next functions carries on from the one before.
