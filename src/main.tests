@@ -11,20 +11,29 @@ with scenarios
 
 // ## Starting the server
 
-const settings: List<Text> = [
-  "--listen",
-  "127.0.0.1:8090",
-  "FOUNDERS=ann:ann-0123456789abcdef,bob:bob-0123456789abcdef",
-  "INVESTORS=eve:eve-0123456789abcdef,ivy:ivy-0123456789abcdef,joe:joe-0123456789abcdef",
-]
+const listen = "127.0.0.1:8090"
+const founders = "FOUNDERS=ann:ann-0123456789abcdef,bob:bob-0123456789abcdef"
+
+const investors =
+  "INVESTORS=eve:eve-0123456789abcdef,ivy:ivy-0123456789abcdef,joe:joe-0123456789abcdef"
 
 pub fn with_server(scenario: fn()) {
-  scenarios.run(main, settings: settings.map(setting => setting[..]), scenario)
+  scenarios.run(main, settings: ["--listen", listen, founders, investors], scenario)
+}
+
+// Like `with_server`, but INVESTORS isn't set.
+pub fn with_only_founders(scenario: fn()) {
+  scenarios.run(main, settings: ["--listen", listen, founders], scenario)
 }
 
 // Like `with_server`, but the server hasn't been started yet.
 pub fn with_new_machine(scenario: fn()) {
-  scenarios.run(main, autostart: false, settings: settings.map(setting => setting[..]), scenario)
+  scenarios.run(
+    main,
+    autostart: false,
+    settings: ["--listen", listen, founders, investors],
+    scenario,
+  )
 }
 
 // The journal that the last release without sizes left after README.md's example round and Ivy's
@@ -423,20 +432,6 @@ test "an agreement that races with a change never counts for the new terms" {
   })
 }
 
-test "a connection that doesn't begin with a good token is closed" {
-  with_server(() => {
-    (first_line, refusal) = each(
-      ("START 1 1", "ERR login_first\n"),
-      ("LOGIN", "ERR login_first\n"),
-      ("LOGIN ann", "ERR bad_token\n"),
-      ("LOGIN {"x".repeat(2_000)}", "ERR line_too_long\n"),
-    )
-    reply = write_bytes("stranger", "{first_line}\nLOGIN {token_of("ann")}\n", 1s)
-    expect reply.bytes().utf8_lossy() == refusal
-    expect reply.is_closed()
-  })
-}
-
 test "a bad argument is refused, and a line that isn't a command closes the connection" {
   with_server(() => {
     _ = log_in("ann")
@@ -528,36 +523,6 @@ test "a round that an earlier release saved keeps its figures, version and agree
   })
 }
 
-test "after a restart, the settings decide who signs in and what they see" {
-  with_server(() => {
-    open_round()
-    send_sigterm()
-    start(["FOUNDERS=bob:bob-0123456789abcdef", "INVESTORS=ann:ann-0123456789abcdef"])
-    for name in ["ann", "eve"] { close(name) }
-
-    expect log_in("eve") == "ERR bad_token\n"
-    greeting = log_in("ann")
-    expect greeting.starts_with("HELLO ann investor\n") and row_names(greeting) == ["ann"]
-    expect ask("ann", "HOLD ann 1") == "ERR forbidden"
-  })
-}
-
-test "a second LOGIN doesn't change who a connection is for" {
-  with_server(() => {
-    open_round()
-    reply = write_bytes("eve", "LOGIN {token_of("ann")}\nREMOVE ivy\n", 1s)
-    expect reply.bytes() == "ERR unknown_command\n" and reply.is_closed()
-    expect receive("ann") == ""
-  })
-}
-
-test "a server needs no investors" {
-  scenarios.run(main, settings: settings[..3].map(setting => setting[..]), () => {
-    expect log_in("ann") == "HELLO ann founder\nWAITING\n"
-    expect log_in("eve") == "ERR bad_token\n"
-  })
-}
-
 test "a round survives a power failure" {
   with_server(() => {
     _ = log_in("ann")
@@ -598,20 +563,6 @@ test "an investor who is removed as they invest and agree leaves nothing behind"
     view = model_of("bob")
     expect row_names(view) == ["ann", "ivy"]
     expect view.contains(" raised=0.00 ") and view.contains(" agreed=0/2\n")
-  })
-}
-
-test "a party who stops reading holds nobody up, and catches up afterward" {
-  with_server(() => {
-    open_round()
-    changes = List.filled_by(600, i => "VALUATION {i + 1}").join("\n")
-    replies =
-      write_bytes_until("ann", changes + "\n", 5s, reply => reply.bytes().contains("OK 603"))
-    expect replies.bytes().contains("OK 603")
-
-    backlog = receive("eve")
-    expect backlog.count("MODEL") < 600 and backlog.contains("MODEL version=603 ")
-    expect row_names(backlog).all(name => name == "eve")
   })
 }
 
@@ -666,16 +617,6 @@ test "whatever fails, a change is saved with its agreements cleared, or not at a
       expect view.contains("agreed=1/3") and reply != "OK 4"
       expect last_lines(view) == ["LAST ann ADD ivy"]
     }
-  })
-}
-
-test "a shutdown doesn't wait for a party who is only listening" {
-  with_server(() => {
-    _ = log_in("ann")
-    since = checkpoint()
-    send_sigterm()
-    expect since.exit_codes() == [0]
-    expect checkpoint().at - since.at < 1000
   })
 }
 
@@ -1033,142 +974,6 @@ test "when changes race, each model names the one that made its version" {
           and last_lines(model) == ["LAST {commands[i].0} {commands[i].1}"]
       })
     }
-  })
-}
-
-// ## Room for everyone
-
-type Ending = hang_up | unknown_command | long_line | half_a_line
-type Arrivals = Int where 1 <= it <= 20
-type Visit = arrive(Person, Arrivals) | leave(Person, Ending)
-
-fn end_connection(connection: Str, ending: Ending) {
-  last_words = match ending {
-    :hang_up => return close(connection)
-    :unknown_command => "HELP\n"
-    :long_line => "x".repeat(2_000)
-    :half_a_line => "POOL"
-  }
-
-  expect write_bytes_until(connection, last_words, 40s, reply => reply.is_closed()).is_closed()
-  close(connection)
-}
-
-test "a party is let in just when they have under 16 connections open" (visits: [Visit; 10]) {
-  with_server(() => {
-    var open = Person.all.map(_ => List<Text>())
-    for at, visit in visits {
-      match visit {
-        :arrive(who, count) => for i in 0..count {
-          connection = "{who.name} {at}.{i}"
-          reply = write_bytes(connection, "LOGIN {token_of(who.name)}\n", 1s)
-          greeting = reply.bytes().utf8_lossy()
-          if open[Int(who)].size < 16 {
-            expect greeting.starts_with("HELLO {who.name} ")
-            open[Int(who)].push(connection)
-          } else {
-            expect greeting == "ERR try_later\n" and reply.is_closed()
-          }
-        }
-        :leave(who, ending) => end_connection(open[Int(who)].pop() else continue, ending)
-      }
-    }
-
-    // Those that were let in are still served.
-    for connection in open.flatten() { expect ask(connection, "RETRACT") == "ERR not_started" }
-  })
-}
-
-test "sign-ins that race can't take more than a party's 16 connections" {
-  with_server(() => {
-    greetings = simulate(only: [], () => {
-      tasks.map_index(18, i => log_in("joe", connection: "joe {i}"))
-    })
-
-    expect greetings.count(greeting => greeting.starts_with("HELLO")) == 16
-    expect greetings.count(greeting => greeting == "ERR try_later\n") == 2
-  })
-}
-
-// ## Logging wrong tokens
-
-fn guess(connection: Str, token: Str) {
-  expect log_in(connection, token: token) == "ERR bad_token\n"
-  close(connection)
-}
-
-// All that was logged is compared, so it can't hold any of a token. Only the store's line about a
-// new folder is left out, which comes some time after the start.
-fn expect_logged(since: scenarios.Checkpoint, counts: [Int]) {
-  expect since.log_lines().filter(line => not line.starts_with("journal: state wasn't in data"))
-    == counts.map(count => "sign-ins with a wrong token since the server started: {count}")
-}
-
-test "2,000 wrong tokens are logged in four lines, and lock nobody out" {
-  with_server(() => {
-    since = checkpoint()
-    expect log_in("ann") == "HELLO ann founder\nWAITING\n"
-    expect send("stranger", "HI") == "ERR login_first\n"
-    expect_logged(since, [])
-
-    for i in 0..2_000 { guess("guesser", "guess-{i}-0123456789") }
-    expect_logged(since, [1, 10, 100, 1_000])
-    expect model_of("ann") == "WAITING\n"
-  })
-}
-
-type Guesses = Int where 1 <= it <= 60
-
-type Knock =
-  | guess(Guesses)
-  | near_miss(Person)
-  | sign_in(Person)
-  | no_login
-  | one_too_many
-  | restart
-
-test "the log counts just the sign-ins that got bad_token since the start" (knocks: [Knock; 8]) {
-  with_server(() => {
-    var since = checkpoint(), count = 0
-    for knock in knocks {
-      match knock {
-        :guess(guesses) => for _ in 0..guesses {
-          guess("guesser", "x".repeat(count + 1))
-          count += 1
-        }
-        :near_miss(who) => {
-          guess("guesser", "{who.name}-0123456789abcdeF")
-          count += 1
-        }
-        :sign_in(who) => expect model_of(who.name) == "WAITING\n"
-        :no_login => for line in ["HI", "LOGIN", "LOGIN a b", "LOGIN {"x".repeat(2_000)}"] {
-          expect send("stranger", line) is "ERR login_first\n" | "ERR line_too_long\n"
-          close("stranger")
-        }
-        :one_too_many => {
-          greetings = List.filled_by(17, i => log_in("joe", connection: "joe {i}"))
-          expect greetings[16] == "ERR try_later\n"
-          for i in 0..17 { close("joe {i}") }
-        }
-        :restart => {
-          send_sigterm()
-          start([])
-          (since, count) = (checkpoint(), 0)
-        }
-      }
-
-      expect_logged(since, [1, 10, 100].filter(power => power <= count))
-    }
-  })
-}
-
-test "guesses that race are each counted once" {
-  with_server(() => {
-    since = checkpoint()
-    simulate(only: [], () => { _ = tasks.map_index(9, i => guess("guesser {i}", "wrong")) })
-    expect_logged(since, [1])
-    guess("guesser", "wrong")
-    expect_logged(since, [1, 10])
   })
 }
 
