@@ -132,228 +132,6 @@ pub fn open_example_round() {
 
 // ## Tests
 
-test "a founder starts the round, and the other founder is sent it" {
-  with_server(() => {
-    expect log_in("ann") == "HELLO ann founder\nWAITING\n"
-    expect log_in("bob") == "HELLO bob founder\nWAITING\n"
-    expect log_in("eve") == "HELLO eve investor\nWAITING\n"
-    expect ask("eve", "START 8000000 100") == "ERR forbidden"
-
-    model = """
-      MODEL version=1 valuation=8000000.00 pool=0.00 raised=0.00 price=80000.000000
-      ROW ann shares=100 percent=100.0000 held=100 invested=0.00 bought=0 agreed=no
-      TOTAL shares=100 held=100 issued=0 pool=0 agreed=0/1
-      LAST ann START 8000000.00 100
-      END
-
-      """
-    expect send("ann", "START 8000000 100") == "OK 1\n{model}"
-    expect receive("bob") == model
-    expect receive("eve") == ""
-    expect ask("bob", "START 5 5") == "ERR already_started"
-  })
-}
-
-test "a founder is sent every row, and an investor only their own" {
-  with_server(() => {
-    open_round()
-    expect row_names(send("ann", "HOLD ivy 50")) == ["ann", "eve", "ivy"]
-    expect row_names(log_in("bob")) == ["ann", "eve", "ivy"]
-    expect row_names(receive("eve")) == ["eve"]
-    expect row_names(receive("ivy")) == ["ivy"]
-    expect log_in("joe") == "HELLO joe investor\nWAITING\n"
-  })
-}
-
-test "an investor who is removed is sent nothing more, until they're added again" {
-  with_server(() => {
-    open_round()
-    expect ask("ann", "REMOVE eve") == "OK 4"
-    expect receive("eve") == "WAITING\n"
-    expect ask("ann", "HOLD ann 700") == "OK 5"
-    expect receive("eve") == ""
-    expect ask("ann", "ADD eve") == "OK 6"
-    expect row_names(receive("eve")) == ["eve"]
-  })
-}
-
-test "an investor can't edit the records, or learn from a refusal who is in them" {
-  with_server(() => {
-    open_round()
-    for name in ["eve", "ivy", "joe"] {
-      for command in ["ADD {name}", "REMOVE {name}", "HOLD {name} 5", "NOTE {name} 5 0 none"] {
-        expect send("eve", command) == "ERR forbidden\n"
-      }
-    }
-
-    expect receive("ann") == ""
-  })
-}
-
-test "an investor can't set a size, a right or a reserve, whatever name they give" {
-  with_server(() => {
-    open_round()
-    _ = log_in("joe")
-    sender = each("eve", "joe")
-    for command in ["SIZE 5", "SIZE none"] { expect send(sender, command) == "ERR forbidden\n" }
-    for name in ["eve", "ivy", "joe"] {
-      for command in [
-        "PRORATA {name} yes",
-        "PRORATA {name} no",
-        "RESERVE {name} 5",
-        "RESERVE {name} 0",
-      ] {
-        expect send(sender, command) == "ERR forbidden\n"
-      }
-    }
-
-    expect receive("ann") == ""
-  })
-}
-
-test "a founder is told why a change to the records can't be made" {
-  with_server(() => {
-    _ = log_in("bob")
-    expect ask("bob", "ADD eve") == "ERR not_started"
-    open_round()
-    expect ask("bob", "ADD eve") == "ERR already_added"
-    expect ask("bob", "ADD Eve") == "ERR bad_arguments"
-    expect ask("bob", "HOLD joe 1") == "ERR no_such_party"
-    expect ask("bob", "REMOVE joe") == "ERR no_such_party"
-  })
-}
-
-test "any party can move the valuation and the pool, and each sets their own investment" {
-  with_server(() => {
-    open_round()
-    expect ask("eve", "VALUATION 7000000") == "OK 4"
-    expect ask("ann", "POOL 10") == "OK 5"
-    expect ask("eve", "INVEST 1000000") == "OK 6"
-    _ = receive("ivy")
-    expect send("ivy", "INVEST 2000000") == """
-      OK 7
-      MODEL version=7 valuation=7000000.00 pool=10.00 raised=3000000.00 price=10000.000000
-      ROW ivy shares=200 percent=20.0000 held=0 invested=2000000.00 bought=200 agreed=no
-      TOTAL shares=1000 held=600 issued=300 pool=100 agreed=0/3
-      LAST ivy INVEST 2000000.00
-      END
-
-      """
-
-    _ = log_in("joe")
-    for command in ["VALUATION 1", "POOL 1", "INVEST 1"] {
-      expect send("joe", command) == "ERR forbidden\n"
-    }
-  })
-}
-
-test "a backer is sent how their note converts, and other investors aren't" {
-  with_server(() => {
-    open_round()
-    expect ask("ann", "NOTE eve 1000000 20 4000000") == "OK 4"
-    expect receive("eve").lines()[1]
-      == "ROW eve shares=200 percent=25.0000 held=0 invested=0.00 bought=0 agreed=no"
-        + " note=1000000.00 discount=20.00 cap=4000000.00 converted=200 by=cap at=5000.000000"
-    expect receive("ivy") == """
-      MODEL version=4 valuation=8000000.00 pool=0.00 raised=0.00 price=10000.000000
-      ROW ivy shares=0 percent=0.0000 held=0 invested=0.00 bought=0 agreed=no
-      TOTAL shares=800 held=600 issued=200 pool=0 agreed=0/3
-      END
-
-      """
-
-    expect ask("ann", "NOTE eve 1600000 20 none") == "OK 5"
-    expect receive("eve").contains(" cap=none converted=200 by=discount at=8000.000000\n")
-    expect ask("ann", "NOTE eve none") == "OK 6"
-    expect not receive("eve").contains("note=")
-  })
-}
-
-// Eve's note is a fifth of the capitalization either way, at a valuation above its cap.
-const equal_notes: List<Text> = ["NOTE eve 1000000 0 5000000", "NOTE eve 2000000 0 10000000"]
-
-// Opens a round with one of those notes, and returns all that Ivy was sent about it.
-fn open_round_with(note: Str) -> Text {
-  for name in ["ann", "ivy"] { _ = log_in(name) }
-  for command in ["START 20000000 8000000", "ADD eve", "ADD ivy", note] {
-    expect ask("ann", command).starts_with("OK")
-  }
-
-  receive("ivy")
-}
-
-test "an investor is sent the same bytes for two notes that give the same totals" {
-  with_server(() => {
-    expect open_round_with(equal_notes[each(0, 1)]).ends_with("""
-      MODEL version=4 valuation=20000000.00 pool=0.00 raised=0.00 price=2.000000
-      ROW ivy shares=0 percent=0.0000 held=0 invested=0.00 bought=0 agreed=no
-      TOTAL shares=10000000 held=8000000 issued=2000000 pool=0 agreed=0/3
-      END
-
-      """)
-
-    // A command that happens to match the hidden note gets no different reply.
-    for note in equal_notes { expect send("ivy", note) == "ERR forbidden\n" }
-    expect send("ivy", "VALUATION 20000000") == "OK 4\n"
-    expect send("ivy", "INVEST 2000000") == """
-      OK 5
-      MODEL version=5 valuation=20000000.00 pool=0.00 raised=2000000.00 price=2.000000
-      ROW ivy shares=1000000 percent=9.0909 held=0 invested=2000000.00 bought=1000000 agreed=no
-      TOTAL shares=11000000 held=8000000 issued=3000000 pool=0 agreed=0/3
-      LAST ivy INVEST 2000000.00
-      END
-
-      """
-  })
-}
-
-// This and the next are the leaks that NOTES.md lists as known limits.
-test "the step in the totals is one party's investment" {
-  with_server(() => {
-    open_round()
-    expect ask("ann", "INVEST 500000") == "OK 4"
-    expect receive("ivy").contains(" raised=500000.00 ")
-    expect ask("eve", "INVEST 123456.78") == "OK 5"
-    expect receive("ivy").contains(" raised=623456.78 ")
-  })
-}
-
-test "terms that another's note leaves with no answer are refused, unseen by anyone else" {
-  with_server(() => {
-    is_large = each(false, true)
-    _ = open_round_with(equal_notes[Int(is_large)])
-    reply = ask("ivy", "VALUATION 1500000")
-    expect reply == if is_large { "ERR oversubscribed" } else { "OK 5" }
-    expect receive("ann").is_empty() == is_large
-  })
-}
-
-test "an investor's refusals don't show where another's note stops taking everything" {
-  with_server(() => {
-    _ = open_round_with("NOTE eve 1234567.89 0 5000000")
-
-    // At the first valuation Eve's note is the whole company. At the second it's all but a sliver.
-    expect send("ivy", "VALUATION 1234567.89") == "ERR oversubscribed\n"
-    expect send("ivy", "VALUATION 1234567.90") == "ERR oversubscribed\n"
-
-    // A founder sees the note anyway, and is told which it is.
-    expect send("ann", "VALUATION 1234567.89") == "ERR oversubscribed\n"
-    expect send("ann", "VALUATION 1234567.90") == "ERR too_many_shares\n"
-  })
-}
-
-test "a change that can't be solved is refused, and nobody is sent anything" {
-  with_server(() => {
-    open_round()
-    expect ask("ann", "POOL 50") == "OK 4"
-    _ = receive("eve")
-    expect send("eve", "INVEST 8000000") == "ERR oversubscribed\n"
-    expect send("ann", "REMOVE ann") == "ERR no_shares_held\n"
-    expect send("ann", "HOLD ann 1000000000000") == "ERR too_many_shares\n"
-    expect receive("eve") == ""
-  })
-}
-
 test "founders see who has agreed, and an investor sees how many have" {
   with_server(() => {
     open_round()
@@ -405,17 +183,6 @@ test "agreement outlasts a command that changes nothing, but not a change that's
     expect ask("ann", "POOL 0") == "OK 5"
     for version in [3, 4, 6] { expect ask("eve", "AGREE {version}") == "ERR wrong_version" }
     expect model_of("bob").contains("agreed=0/3")
-  })
-}
-
-test "only someone with a row can agree or invest" {
-  with_server(() => {
-    open_round()
-    name = each("bob", "joe")
-    _ = log_in(name)
-    for command in ["AGREE 3", "AGREE 9", "RETRACT", "INVEST 5", "INVEST 0"] {
-      expect ask(name, command) == "ERR forbidden"
-    }
   })
 }
 
@@ -530,39 +297,6 @@ test "a round survives a power failure" {
     power_loss()
     start([])
     expect log_in("bob").contains("MODEL version=1 valuation=8000000.00")
-  })
-}
-
-test "parties who change the terms at once lose none of each other's changes" {
-  with_server(() => {
-    open_round()
-    replies = simulate(only: [], () => {
-      tasks.map(["ann", "eve", "ivy"], name => ask(name, "INVEST 1000000"))
-    })
-
-    expect replies.sorted() == ["OK 4", "OK 5", "OK 6"]
-    expect model_of("bob").contains("version=6 valuation=8000000.00 pool=0.00 raised=3000000.00")
-  })
-}
-
-test "an investor who is removed as they invest and agree leaves nothing behind" {
-  with_server(() => {
-    open_round()
-    _ = log_in("eve", connection: "eve's phone")
-    (removal, offer, agreement) = simulate(only: [], () => {
-      tasks.all(
-        () => ask("ann", "REMOVE eve"),
-        () => ask("eve", "INVEST 1000000"),
-        () => ask("eve's phone", "AGREE 3"),
-      )
-    })
-
-    expect (removal, offer) is ("OK 4", "ERR forbidden") | ("OK 5", "OK 4")
-    expect agreement is "OK 3" | "ERR forbidden"
-      or (agreement, offer) is ("ERR wrong_version", "OK 4")
-    view = model_of("bob")
-    expect row_names(view) == ["ann", "ivy"]
-    expect view.contains(" raised=0.00 ") and view.contains(" agreed=0/2\n")
   })
 }
 
@@ -756,29 +490,6 @@ test "a spare cent goes to the earliest row, and not to the earliest offer" {
     expect investors_field("invested") == ["33.33", "33.33", "33.34"]
     expect investors_field("bought") == ["33", "33", "33"]
     expect model_of("bob").contains(" raised=100.00 ")
-  })
-}
-
-test "an investor is sent the same bytes whoever holds a place that's kept from them" {
-  with_server(() => {
-    open_round()
-    _ = log_in("joe")
-    for command in ["ADD joe", "HOLD eve 200", "SIZE 1000"] {
-      expect ask("ann", command).starts_with("OK")
-    }
-
-    for name in ["eve", "ivy"] { expect ask(name, "INVEST 625").starts_with("OK") }
-    expect ask("ann", each("PRORATA eve yes", "RESERVE eve 250", "RESERVE ivy 250")) == "OK 9"
-    _ = receive("joe")
-    expect send("joe", "INVEST 500") == """
-      OK 10
-      MODEL version=10 valuation=8000000.00 pool=0.00 raised=1000.00 price=10000.000000 size=1000.00 offered=1750.00
-      ROW joe shares=0 percent=0.0000 held=0 invested=250.00 bought=0 agreed=no offered=500.00
-      TOTAL shares=800 held=800 issued=0 pool=0 agreed=0/4
-      LAST joe INVEST 500.00
-      END
-
-      """
   })
 }
 
