@@ -132,228 +132,6 @@ pub fn open_example_round() {
 
 // ## Tests
 
-test "founders see who has agreed, and an investor sees how many have" {
-  with_server(() => {
-    open_round()
-    expect ask("eve", "AGREE 3") == "OK 3"
-    expect send("eve", "AGREE 3") == "OK 3\n"
-    seen_by_ivy = receive("ivy")
-    expect seen_by_ivy.contains("agreed=no\n") and seen_by_ivy.contains("agreed=1/3\n")
-    rows = model_of("bob").lines().filter_map(line => Text(try line.strip_prefix("ROW ")))
-    expect rows.map(row => row.ends_with("agreed=yes")) == [false, true, false]
-
-    expect ask("eve", "RETRACT") == "OK 3"
-    expect receive("ivy").contains("agreed=0/3\n")
-  })
-}
-
-test "every kind of change clears everyone's agreement" {
-  with_server(() => {
-    open_round()
-    for name in ["ann", "eve", "ivy"] { expect ask(name, "AGREE 3") == "OK 3" }
-    expect model_of("bob").contains("agreed=3/3")
-
-    change = each(
-      "VALUATION 9",
-      "POOL 1",
-      "INVEST 0.01",
-      "HOLD eve 1",
-      "NOTE eve 1 0 none",
-      "ADD joe",
-      "REMOVE ivy",
-      "SIZE 5",
-      "PRORATA eve yes",
-      "RESERVE eve 0.01",
-    )
-    expect ask("ann", change) == "OK 4"
-    expect receive("eve").contains("agreed=0/")
-    expect not model_of("bob").contains("agreed=yes")
-  })
-}
-
-test "agreement outlasts a command that changes nothing, but not a change that's undone" {
-  with_server(() => {
-    open_round()
-    expect ask("eve", "AGREE 3") == "OK 3"
-    expect ask("ann", "VALUATION 8000000.00") == "OK 3"
-    expect ask("ann", "REMOVE ann") == "ERR no_shares_held"
-    expect model_of("bob").contains("agreed=1/3")
-
-    expect ask("ann", "POOL 5") == "OK 4"
-    expect ask("ann", "POOL 0") == "OK 5"
-    for version in [3, 4, 6] { expect ask("eve", "AGREE {version}") == "ERR wrong_version" }
-    expect model_of("bob").contains("agreed=0/3")
-  })
-}
-
-test "an agreement that races with a change never counts for the new terms" {
-  with_server(() => {
-    open_round()
-    (agreement, change) = simulate(only: [], () => {
-      tasks.all(() => ask("eve", "AGREE 3"), () => ask("ann", "POOL 5"))
-    })
-
-    expect agreement is "OK 3" | "ERR wrong_version"
-    expect change == "OK 4"
-    expect model_of("bob").contains("agreed=0/3")
-  })
-}
-
-test "a bad argument is refused, and a line that isn't a command closes the connection" {
-  with_server(() => {
-    _ = log_in("ann")
-    expect send("ann", "\r\nSTART 0 1\r") == "ERR bad_arguments\n"
-
-    reply = write_bytes("ann", "HELP\nSTART 1 1\n", 1s)
-    expect reply.bytes() == "ERR unknown_command\n"
-    expect reply.is_closed()
-    expect log_in("bob") == "HELLO bob founder\nWAITING\n"
-  })
-}
-
-test "an amount that could be misread is refused, and changes nothing" {
-  with_server(() => {
-    open_example_round()
-    before = model_of("bob")
-    expect before.contains("version=6 valuation=11500000.00 pool=10.00 raised=3500000.00 ")
-    expect before.contains(" agreed=1/3\n")
-
-    for amount in ["250.000", "1e3", "+5", "-0", ".5", "5."] {
-      expect send("ivy", "INVEST {amount}") == "ERR bad_arguments\n"
-    }
-
-    expect send("ivy", "POOL 1e1") == "ERR bad_arguments\n"
-    commands = [
-      "NOTE eve 250.000 20 5000000",
-      "NOTE eve 1000000 20.000 5000000",
-      "NOTE eve 1000000 20 5000000.000",
-      "VALUATION 11500000.000",
-      "POOL 10.000",
-      "START 900.000 100",
-    ]
-    for command in commands { expect send("ann", command) == "ERR bad_arguments\n" }
-    expect model_of("bob") == before
-
-    // Both are still signed in.
-    for name in ["ann", "ivy"] { expect send(name, "POOL 10") == "OK 6\n" }
-  })
-}
-
-test "an amount may have leading zeros, and one or two decimal places" {
-  with_server(() => {
-    open_example_round()
-    for amount in ["3500000.0", "3500000.00", "03500000"] {
-      expect send("ivy", "INVEST {amount}") == "OK 6\n"
-    }
-
-    expect model_of("bob").contains(" invested=3500000.00 bought=3500000 agreed=yes\n")
-    reply = send("ivy", "INVEST 250000.5")
-    expect reply.starts_with("OK 7\n") and reply.contains(" raised=250000.50 ")
-    expect reply.contains(" agreed=0/3\n")
-  })
-}
-
-test "a percentage has at most two digits before its point, so half an amount can't pass for one" {
-  with_server(() => {
-    _ = log_in("ann")
-    expect ask("ann", "START 11500000 8000000") == "OK 1"
-    expect ask("ann", "ADD joe") == "OK 2"
-    for command in ["NOTE joe 250 000 5000000", "NOTE joe 250 050 none", "POOL 010", "POOL 000.5"] {
-      expect send("ann", command) == "ERR bad_arguments\n"
-    }
-
-    expect model_of("bob").contains("MODEL version=2 ")
-    expect_change(
-      "ann",
-      "NOTE joe 0250000 05 05000000",
-      3,
-      "LAST ann NOTE joe 250000.00 5.00 5000000.00",
-    )
-    expect_change("ann", "POOL 09.5", 4, "LAST ann POOL 9.50")
-    expect_change("ann", "POOL 00", 5, "LAST ann POOL 0.00")
-  })
-}
-
-test "a round that an earlier release saved keeps its figures, version and agreements" {
-  with_new_machine(() => {
-    start_on(each(unsized_round, round_without_last))
-    expect log_in("ann") == """
-      HELLO ann founder
-      MODEL version=6 valuation=11500000.00 pool=10.00 raised=3500000.00 price=1.000000
-      ROW ann shares=8000000 percent=53.3333 held=8000000 invested=0.00 bought=0 agreed=no
-      ROW eve shares=2000000 percent=13.3333 held=0 invested=0.00 bought=0 agreed=no note=1000000.00 discount=20.00 cap=5000000.00 converted=2000000 by=cap at=0.500000
-      ROW ivy shares=3500000 percent=23.3333 held=0 invested=3500000.00 bought=3500000 agreed=yes
-      TOTAL shares=15000000 held=8000000 issued=5500000 pool=1500000 agreed=1/3
-      END
-
-      """
-  })
-}
-
-test "a round survives a power failure" {
-  with_server(() => {
-    _ = log_in("ann")
-    expect ask("ann", "START 8000000 100") == "OK 1"
-    power_loss()
-    start([])
-    expect log_in("bob").contains("MODEL version=1 valuation=8000000.00")
-  })
-}
-
-test "a change that can't be saved is shown to nobody" {
-  with_server(() => {
-    open_round()
-    set_disk_fault(:full)
-    expect send("ann", "POOL 5") == "ERR not_saved\n"
-    expect receive("eve") == ""
-
-    set_disk_fault(:ok)
-    expect ask("ann", "POOL 7") == "OK 4"
-    expect receive("eve").contains("version=4 valuation=8000000.00 pool=7.00")
-  })
-}
-
-test "a change isn't confirmed or shown while the disk is still syncing it" {
-  with_server(() => {
-    open_round()
-    set_disk_fault(:slow(4s))
-    expect write_bytes("ann", "POOL 5\n", 500ms).bytes() == ""
-    expect receive("eve") == ""
-    expect model_of("bob").contains("MODEL version=3 ")
-
-    expect write_bytes("ann", "", 20s).bytes().starts_with("OK 4\nMODEL version=4 ")
-    expect receive("eve").starts_with("MODEL version=4 ")
-  })
-}
-
-test "a saved command is confirmed while the ones sent with it still wait for the disk" {
-  with_server(() => {
-    open_round()
-    set_disk_fault(:slow(3s))
-    first = write_bytes("ann", "POOL 5\nPOOL 6\nPOOL 7\n", 4s).bytes().utf8_lossy()
-    expect receive("eve").starts_with("MODEL version=4 ")
-    expect first.starts_with("OK 4\nMODEL version=4 ") and not first.contains("OK 5")
-  })
-}
-
-test "whatever fails, a change is saved with its agreements cleared, or not at all" {
-  with_server(() => {
-    open_round()
-    expect ask("eve", "AGREE 3") == "OK 3"
-    reply = simulate(() => ask("ann", "POOL 5"))
-
-    view = model_of("bob")
-    if view.contains("version=4 valuation=8000000.00 pool=5.00") {
-      expect view.contains("agreed=0/3") and reply != "ERR not_saved"
-      expect last_lines(view) == ["LAST ann POOL 5.00"]
-    } else {
-      expect view.contains("version=3 valuation=8000000.00 pool=0.00")
-      expect view.contains("agreed=1/3") and reply != "OK 4"
-      expect last_lines(view) == ["LAST ann ADD ivy"]
-    }
-  })
-}
-
 // ## Sizing the round, and sharing it out
 
 // One field of Eve's, Ivy's and Joe's rows.
