@@ -70,6 +70,16 @@ pub fn log_in(name: Str, connection: Str? = none, token: Str? = none) -> Text {
   send(connection else name, "LOGIN {token else token_of(name)}")
 }
 
+// Stops the server cleanly and starts it again, with these parties signed in afresh.
+pub fn restart_and_log_in(names: [Str]) {
+  send_sigterm()
+  start([])
+  for name in names {
+    close(name)
+    _ = log_in(name)
+  }
+}
+
 // ## Reading a model
 
 // What a party is sent after HELLO if they sign in now, on a connection that's then closed.
@@ -130,159 +140,6 @@ pub fn open_example_round() {
 }
 
 // ## Tests
-
-// ## Sizing the round, and sharing it out
-
-// One field of Eve's, Ivy's and Joe's rows.
-fn investors_field(field: Str) -> List<Text> {
-  ["eve", "ivy", "joe"].map(name => {
-    row_of(name).words().filter_map(word => Text(try word.strip_prefix("{field}="))).join(" ")
-  })
-}
-
-// Each of the next functions carries on from the one before, starting from the example round.
-fn offer_more_than_the_size() {
-  expect ask("ann", "SIZE 3500000") == "OK 7"
-  expect model_of("bob").contains(" agreed=0/3\n")
-  expect ask("ann", "ADD joe") == "OK 8"
-  _ = log_in("joe")
-  expect send("joe", "INVEST 1500000") == """
-    OK 9
-    MODEL version=9 valuation=11500000.00 pool=10.00 raised=3500000.00 price=1.000000 size=3500000.00 offered=5000000.00
-    ROW joe shares=1050000 percent=7.0000 held=0 invested=1050000.00 bought=1050000 agreed=no offered=1500000.00
-    TOTAL shares=15000000 held=8000000 issued=5500000 pool=1500000 agreed=0/4
-    LAST joe INVEST 1500000.00
-    END
-
-    """
-  expect investors_field("invested") == ["0.00", "2450000.00", "1050000.00"]
-}
-
-fn give_a_right() {
-  _ = log_in("eve")
-  expect ask("eve", "INVEST 1000000") == "OK 10"
-  expect ask("ann", "PRORATA eve yes") == "OK 11"
-  expect investors_field("prorata") == ["700000.00", "", ""]
-  expect investors_field("invested") == ["858490.57", "1849056.60", "792452.83"]
-}
-
-fn reserve_a_place() {
-  _ = receive("eve")
-  expect ask("ann", "RESERVE ivy 2500000") == "OK 12"
-  expect investors_field("invested") == ["732142.86", "2607142.86", "160714.28"]
-  expect row_of("ivy").ends_with(" offered=3500000.00 reserved=2500000.00")
-  expect receive("eve") == """
-    MODEL version=12 valuation=11500000.00 pool=10.00 raised=3500000.00 price=1.000000 size=3500000.00 offered=6000000.00
-    ROW eve shares=2732142 percent=18.2143 held=0 invested=732142.86 bought=732142 agreed=no note=1000000.00 discount=20.00 cap=5000000.00 converted=2000000 by=cap at=0.500000 offered=1000000.00 prorata=700000.00
-    TOTAL shares=14999998 held=8000000 issued=5499998 pool=1500000 agreed=0/4
-    END
-
-    """
-}
-
-fn reserve_and_offer_too_much() {
-  expect ask("ann", "RESERVE joe 1500000") == "OK 13"
-  expect investors_field("invested") == ["700000.00", "1750000.00", "1050000.00"]
-
-  expect ask("ann", "RESERVE joe 0") == "OK 14"
-  expect ask("joe", "INVEST 1000000000000") == "OK 15"
-  expect model_of("bob").contains(" price=1.000000 size=3500000.00 offered=1000004500000.00\n")
-  expect investors_field("invested") == ["718750.00", "2562500.00", "218750.00"]
-  expect row_of("joe").ends_with(" offered=1000000000000.00")
-}
-
-fn change_nothing_and_restart() {
-  expect ask("ivy", "AGREE 15") == "OK 15"
-  before = model_of("bob")
-  expect before.contains(" agreed=1/4\n")
-
-  expect ask("ann", "SIZE none") == "ERR oversubscribed"
-  for command in ["SIZE 3500000.00", "PRORATA eve yes", "RESERVE joe 0"] {
-    expect ask("ann", command) == "OK 15"
-  }
-
-  for command in ["SIZE 0", "SIZE 250.000", "PRORATA eve maybe"] {
-    expect ask("ann", command) == "ERR bad_arguments"
-  }
-
-  expect ask("ann", "RESERVE zed 5") == "ERR no_such_party"
-  for command in ["SIZE 5", "PRORATA ivy yes", "RESERVE zed 5"] {
-    expect ask("ivy", command) == "ERR forbidden"
-  }
-
-  expect model_of("bob") == before
-  send_sigterm()
-  start([])
-  expect model_of("bob") == before
-  for name in ["ann", "joe"] {
-    close(name)
-    _ = log_in(name)
-  }
-}
-
-fn make_room_and_remove_the_size() {
-  expect ask("joe", "INVEST 0") == "OK 16"
-  expect ask("ann", "SIZE 6000000") == "OK 17"
-  expect model_of("bob")
-    .contains(" raised=4500000.00 price=0.990000 size=6000000.00 offered=4500000.00\n")
-  expect investors_field("invested") == ["1000000.00", "3500000.00", "0.00"]
-  expect investors_field("bought") == ["1010101", "3535353", "0"]
-  expect investors_field("prorata") == ["1200000.00", "", ""]
-
-  shares = investors_field("shares")
-  expect ask("ann", "SIZE none") == "OK 18"
-  expect investors_field("shares") == shares and row_of("ann").contains(" shares=8000000 ")
-  expect not model_of("bob").contains("size=") and not model_of("bob").contains("offered=")
-  expect row_of("eve").ends_with(" at=0.500000 prorata=900000.00")
-  expect row_of("ivy").ends_with(" agreed=no reserved=2500000.00")
-}
-
-test "the example round is sized and shared out, whether it's new or was saved before sizes" {
-  with_new_machine(() => {
-    if each(false, true) {
-      start_on(unsized_round)
-      for name in ["ann", "ivy"] { _ = log_in(name) }
-    } else {
-      start([])
-      open_example_round()
-    }
-
-    offer_more_than_the_size()
-    give_a_right()
-    reserve_a_place()
-    reserve_and_offer_too_much()
-    change_nothing_and_restart()
-    make_room_and_remove_the_size()
-  })
-}
-
-test "a spare cent goes to the earliest row, and not to the earliest offer" {
-  with_server(() => {
-    for name in ["ann", "eve", "ivy", "joe"] { _ = log_in(name) }
-    for command in ["START 1000 1000", "ADD joe", "ADD ivy", "ADD eve", "SIZE 100"] {
-      expect ask("ann", command).starts_with("OK")
-    }
-
-    for name in ["eve", "ivy", "joe"] { expect ask(name, "INVEST 50").starts_with("OK") }
-    expect investors_field("invested") == ["33.33", "33.33", "33.34"]
-    expect investors_field("bought") == ["33", "33", "33"]
-    expect model_of("bob").contains(" raised=100.00 ")
-  })
-}
-
-test "offers that race with a size are all kept, and shared out the same in any order" {
-  with_server(() => {
-    open_round()
-    replies = simulate(only: [], () => {
-      commands = [("ann", "SIZE 1000"), ("eve", "INVEST 3000"), ("ivy", "INVEST 250")]
-      tasks.map(commands, ((name, command)) => ask(name, command))
-    })
-
-    expect replies.sorted() == ["OK 4", "OK 5", "OK 6"]
-    expect row_of("eve").ends_with(" invested=800.00 bought=0 agreed=no offered=3000.00")
-    expect row_of("ivy").ends_with(" invested=200.00 bought=0 agreed=no offered=250.00")
-  })
-}
 
 // ## Saying what the last change was
 
