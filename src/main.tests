@@ -112,6 +112,12 @@ pub fn expect_change(sender: Str, command: Str, version: Int, line: Str) {
 
 // ## Rounds to start from
 
+// Ann signs in and sends these commands, each of which has to make a version.
+pub fn set_up(commands: [Str]) {
+  _ = log_in("ann")
+  for at, command in commands { expect ask("ann", command) == "OK {at + 1}" }
+}
+
 // Ann starts a round with 600 shares, and adds Eve and Ivy. All three are left signed in.
 pub fn open_round() {
   for name in ["ann", "eve", "ivy"] { _ = log_in(name) }
@@ -123,15 +129,8 @@ pub fn open_round() {
 
 // README.md's example round, once Ivy has agreed to it. She and Ann are left signed in.
 pub fn open_example_round() {
-  for name in ["ann", "ivy"] { _ = log_in(name) }
-  commands = [
-    "START 11500000 8000000",
-    "ADD eve",
-    "NOTE eve 1000000 20 5000000",
-    "ADD ivy",
-    "POOL 10",
-  ]
-  for at, command in commands { expect ask("ann", command) == "OK {at + 1}" }
+  _ = log_in("ivy")
+  set_up(["START 11500000 8000000", "ADD eve", "NOTE eve 1000000 20 5000000", "ADD ivy", "POOL 10"])
   for command in ["INVEST 3500000", "AGREE 6"] { expect ask("ivy", command) == "OK 6" }
   _ = receive("ann")
 }

@@ -1,7 +1,7 @@
 // An agreement counts for the version that it names, and for no other.
 import tasks
-import server/scenarios
-import ../main { ask, model_of, open_round, receive, send, with_server }
+import server/scenarios { close, send_sigterm, start }
+import ../main { ask, log_in, model_of, open_round, receive, send, set_up, with_server }
 
 with scenarios
 
@@ -56,6 +56,23 @@ test "agreement outlasts a command that changes nothing, but not a change that's
     expect ask("ann", "POOL 0") == "OK 5"
     for version in [3, 4, 6] { expect ask("eve", "AGREE {version}") == "ERR wrong_version" }
     expect model_of("bob").contains("agreed=0/3")
+  })
+}
+
+test "a new token doesn't take back an agreement, but its holder can" {
+  with_server(() => {
+    set_up(["START 8000000 100", "ADD ivy"])
+    _ = log_in("ivy")
+    expect ask("ivy", "AGREE 2") == "OK 2"
+    send_sigterm()
+    start(["INVESTORS=ivy:fedcba9876543210", "DATA_THERE=1"])
+    close("ivy")
+
+    expect log_in("ivy", connection: "old token") == "ERR bad_token\n"
+    model = log_in("ivy", token: "fedcba9876543210")
+    expect model.contains(" agreed=yes\nTOTAL ") and model.contains(" agreed=1/2\n")
+    answer = send("ivy", "RETRACT")
+    expect answer.starts_with("OK 2\n") and answer.contains(" agreed=0/2\n")
   })
 }
 

@@ -86,6 +86,18 @@ test "an investor who is removed as they invest and agree leaves nothing behind"
 
 // ## Refusals
 
+test "a line is read before the round is looked for, and both before its sender's role" {
+  with_server(() => {
+    for name in ["ann", "eve"] { _ = log_in(name) }
+    for command in ["SIZE 0", "RESERVE Zed 5"] { expect ask("eve", command) == "ERR bad_arguments" }
+    expect ask("eve", "SIZE 5") == "ERR not_started"
+
+    expect ask("ann", "START 8000000 100") == "OK 1"
+    expect ask("eve", "SIZE 0") == "ERR bad_arguments"
+    expect ask("eve", "SIZE 5") == "ERR forbidden"
+  })
+}
+
 test "an investor can't edit the records, or learn from a refusal who is in them" {
   with_server(() => {
     open_round()

@@ -3,7 +3,7 @@ import tasks
 import server/scenarios { start }
 import ../main {
   ask, log_in, model_of, open_example_round, open_round, receive, restart_and_log_in, row_of, send,
-  start_on, unsized_round, with_new_machine, with_server,
+  set_up, start_on, unsized_round, with_new_machine, with_server,
 }
 
 with scenarios
@@ -114,6 +114,46 @@ test "an offer over the size counts as the size, but is shown in full" {
     expect model_of("bob").contains(" price=1.000000 size=3500000.00 offered=1000004500000.00\n")
     expect investors_field("invested") == ["718750.00", "2562500.00", "218750.00"]
     expect row_of("joe").ends_with(" offered=1000000000000.00")
+  })
+}
+
+test "a pro rata amount moves with the valuation, and can take most of another's reserve" {
+  with_server(() => {
+    set_up([
+      "START 11500000 8000000",
+      "ADD eve",
+      "ADD ivy",
+      "NOTE eve 1000000 20 5000000",
+      "SIZE 1000000",
+      "RESERVE ivy 1000000",
+      "PRORATA eve yes",
+    ])
+    for at, name in ["eve", "ivy"] {
+      _ = log_in(name)
+      expect ask(name, "INVEST 1000000") == "OK {8 + at}"
+    }
+
+    expect row_of("eve").contains(" invested=200000.00 ")
+    expect row_of("ivy").contains(" invested=800000.00 ")
+
+    expect ask("eve", "VALUATION 1300000") == "OK 10"
+    expect row_of("eve").contains(" invested=961538.46 ")
+    expect row_of("eve").ends_with(" prorata=961538.46")
+    expect row_of("ivy").contains(" invested=38461.54 ")
+  })
+}
+
+test "a size is only solved for as far as it's offered, and a right needs shares behind it" {
+  with_server(() => {
+    set_up(["START 8000000 8000000", "ADD ivy", "POOL 50", "SIZE 9000000"])
+    _ = log_in("ivy")
+    expect ask("ivy", "INVEST 8000000") == "ERR oversubscribed"
+    expect ask("ivy", "INVEST 4000000") == "OK 5"
+    expect model_of("ivy").contains(" price=0.250000 ")
+    expect row_of("ivy").contains(" bought=16000000 ")
+
+    expect ask("ann", "PRORATA ivy yes") == "OK 6"
+    expect row_of("ivy").ends_with(" prorata=0.00")
   })
 }
 

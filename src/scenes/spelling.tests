@@ -1,6 +1,8 @@
 // How a line, an amount and a percentage have to be written.
-import server/scenarios { write_bytes }
-import ../main { ask, expect_change, log_in, model_of, open_example_round, send, with_server }
+import server/scenarios { close, write_bytes }
+import ../main {
+  ask, expect_change, log_in, model_of, open_example_round, send, set_up, with_server,
+}
 
 with scenarios
 
@@ -13,6 +15,19 @@ test "a bad argument is refused, and a line that isn't a command closes the conn
     expect reply.bytes() == "ERR unknown_command\n"
     expect reply.is_closed()
     expect log_in("bob") == "HELLO bob founder\nWAITING\n"
+  })
+}
+
+test "a line may have 1,024 bytes before its ending, and no more" {
+  with_server(() => {
+    ending = each("\n", "\r\n")
+    set_up(["START 8000000 100"])
+    expect write_bytes("ann", "POOL 5".pad_end(1_024) + ending, 1s).bytes().starts_with("OK 2\n")
+
+    reply = write_bytes("ann", "POOL 6".pad_end(1_025) + ending, 1s)
+    expect reply.bytes() == "ERR line_too_long\n" and reply.is_closed()
+    close("ann")
+    expect log_in("ann").contains("\nMODEL version=2 valuation=8000000.00 pool=5.00 ")
   })
 }
 

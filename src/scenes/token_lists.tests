@@ -225,3 +225,23 @@ test "if a list works, the server doesn't start with a name and its token swappe
     expect works == (is_name(name) and token.size >= 16 and (name.size < 16 or not is_name(token)))
   })
 }
+
+// ## Several faults at once
+
+test "the message is for the first fault: in FOUNDERS, then INVESTORS, then the two together" {
+  with_new_machine(() => {
+    fit = "0123456789abcdef"
+    backwards = "northwind-ventures:{fit}"
+    (founders, investors, message) = each(
+      ("{backwards},bob:{fit}:0,ann:short", "eve", "FOUNDERS: {token_rule}"),
+      ("{backwards},bob:{fit}:0", "eve", "FOUNDERS: {colon_rule}"),
+      ("{backwards}", "eve", "FOUNDERS: {order_rule}"),
+      ("Ann:{fit}", "eve:short", "INVESTORS: {token_rule}"),
+      ("Ann:{fit}", "eve:{fit}", "FOUNDERS and INVESTORS can't share a name or a token"),
+      ("Ann:{fit}", "eve:{fit}0", "a name has to be 1 to 32 lower-case letters, digits or hyphens"),
+    )
+    since = checkpoint()
+    start(["FOUNDERS={founders}", "INVESTORS={investors}"])
+    expect since.exit_codes() == [2] and since.log_lines() == ["error: {message}"]
+  })
+}
