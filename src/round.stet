@@ -57,11 +57,10 @@ pub fn Round.change(edit self, caller: Caller, change: Change) {
   claim if (old self).objection(caller, change) is some(reason) { fails reason } else { succeeds }
   claim if succeeds { @is_after_change(old self, caller, change) }
   claim if fails { identical(self, old self) }
-  claim if succeeds { @solved.terms == (old @solved.terms).changed(change) }
-  claim every name: Name {
-    if @agreed.has(name) { (old @agreed).has(name) }
-  }
 
+  // The claims below follow from those above, and stay as independent statements of the harm that
+  // must never happen. A slip that `allows` shared with `is_permitted` would break only these.
+  //
   // Nobody is put down for an amount that they didn't offer themselves.
   claim every party in @solved.terms.parties {
     party.name == caller.name
@@ -71,8 +70,10 @@ pub fn Round.change(edit self, caller: Caller, change: Change) {
 
   // An investor can't add or remove a party, or touch anyone's shares, note, right or reserve, even
   // their own. Nor can they change the size.
-  claim if caller.role is :investor { only_invested(caller.name, before, @solved.terms.parties) }
-  claim if caller.role is :investor { @solved.terms.size == old @solved.terms.size }
+  claim if caller.role is :investor {
+    differ_only_in_offer_of(caller.name, before, @solved.terms.parties)
+      and @solved.terms.size == old @solved.terms.size
+  }
 
   // This comes first, so that a refusal doesn't tell an investor who else is in the round.
   if not @allows(caller, change) { fail Refusal.forbidden }
@@ -115,11 +116,8 @@ pub fn Round.agree(edit self, caller: Caller, version: Int) {
     succeeds
   }
 
+  claim if succeeds { @is_after_answer(old self, caller.name, true) }
   claim if fails { identical(self, old self) }
-  claim @solved == old @solved and @version == old @version and @last_change == old @last_change
-  claim every name: Name {
-    @agreed.has(name) == ((old @agreed).has(name) or (succeeds and name == caller.name))
-  }
 
   if not @solved.terms.has_party(caller.name) { fail Refusal.forbidden }
   if version != @version { fail Refusal.wrong_version }
@@ -128,11 +126,8 @@ pub fn Round.agree(edit self, caller: Caller, version: Int) {
 
 pub fn Round.retract(edit self, caller: Caller) {
   claim if @solved.terms.lists(caller.name) { succeeds } else { fails :forbidden }
+  claim if succeeds { @is_after_answer(old self, caller.name, false) }
   claim if fails { identical(self, old self) }
-  claim @solved == old @solved and @version == old @version and @last_change == old @last_change
-  claim every name: Name {
-    @agreed.has(name) == ((old @agreed).has(name) and not (succeeds and name == caller.name))
-  }
 
   if not @solved.terms.has_party(caller.name) { fail Refusal.forbidden }
   @agreed.swap_remove(caller.name)
@@ -166,20 +161,10 @@ pub data View { summary: Summary, entries: List<Entry>, last_change: LastChange?
 pub fn Round.view_for(self, caller: Caller) -> View? {
   claim @shows(caller, result)
 
-  // A founder sees every row.
-  claim if caller.role is :founder {
-    result is some(view) and view.entries.map(entry => entry.row) == @solved.rows
-  }
-
-  // An investor sees their own row, and nobody else's.
+  // No investor is sent another's row. `shows` covers this, but it stays as an independent
+  // statement of SPEC.md's rule, which a slip in `shows` can't weaken.
   claim if caller.role is :investor and result is some(view) {
     every entry in view.entries { entry.row.party.name == caller.name }
-  }
-
-  claim every row in @solved.rows {
-    if row.party.name == caller.name {
-      result is some(view) and any entry in view.entries { entry.row == row }
-    }
   }
 
   if not @admits(caller) { return none }
@@ -235,8 +220,6 @@ pub spec fn Round.terms(self) -> Terms { @solved.terms }
 
 pub spec fn Round.has_agreed(self, name: Name) -> Bool { @agreed.has(name) }
 
-pub spec fn Round.made_by(self) -> LastChange? { @last_change }
-
 pub spec fn Round.agreed_count(self) -> Int {
   @solved.terms.parties.count(party => @agreed.has(party.name))
 }
@@ -289,7 +272,7 @@ pub spec fn Round.is_after_change(self, before: Round, caller: Caller, change: C
     }
 }
 
-spec fn only_invested(name: Name, before: [Party], after: [Party]) -> Bool {
+spec fn differ_only_in_offer_of(name: Name, before: [Party], after: [Party]) -> Bool {
   after.size == before.size and every i in 0..after.size {
     after[i] == Party { ..before[i], offer: after[i].offer }
       and (after[i].name == name or after[i] == before[i])
