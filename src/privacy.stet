@@ -94,7 +94,7 @@ fn reply_to(state: State, caller: Caller, command: Command) -> Reply {
 
 // True if the command sets the valuation, the pool or the investor's own money to a new value.
 spec fn proposes_new_terms(view: View, command: Command) -> Bool {
-  :change(change) = command else return false
+  :act(:change(change)) = command else return false
   match change {
     :set_valuation(amount) => amount != view.summary.valuation
     :set_pool(percent) => percent != view.summary.pool_percent
@@ -110,11 +110,11 @@ spec fn is_foreseen(reply: Reply, view: View, investor: Caller, command: Command
   version = view.summary.version
   if proposes_new_terms(view, command) { return reply is :ok(next) and next == version + 1 }
   match command {
-    :start(_, _) => reply == :refused(:forbidden)
-    :change(change) if not round.is_permitted(investor, true, change) =>
+    :act(:start(_, _)) => reply == :refused(:forbidden)
+    :act(:change(change)) if not round.is_permitted(investor, true, change) =>
       reply == :refused(:forbidden)
     :agree(named) if named != version => reply == :refused(:wrong_version)
-    :change(_) | :agree(_) | :retract => reply is :ok(same) and same == version
+    :act(:change(_)) | :agree(_) | :retract => reply is :ok(same) and same == version
   }
 }
 
@@ -132,7 +132,7 @@ pub fn reply_depends_only_on_view_and_solvability(
   reply = reply_to(state, investor, command)
   view = state.view_for(investor) else {
     // Someone with no row learns only whether the round has started.
-    is_early = state.round is none and command is not :start(_, _)
+    is_early = state.round is none and command is not :act(:start(_, _))
     return proof_only(reply == :refused(if is_early { :not_started } else { :forbidden }))
   }
 

@@ -1,14 +1,8 @@
 import ./requests
-import ./state { Command }
 
 test "a command's text is read back as that command" (action: Action) {
   sender = if action is :change(:set_offer(name, _)) { name } else { "ann" }
-  command: Command = match action {
-    :start(valuation, held) => :start(valuation, held)
-    :change(change) => :change(change)
-  }
-
-  expect requests.parse_command(command_text(action), sender) == command
+  expect requests.parse_command(command_text(action), sender) == :act(action)
 }
 
 expect command_text(:start(1_000_000_000_000, 1_000_000_000_000))

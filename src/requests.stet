@@ -1,5 +1,6 @@
 // Parses a client's lines. README.md lists the commands.
 import ./refusal { Refusal }
+import ./round { Action }
 import ./state { Command }
 import ./terms { Money, Name, Note, Percent, Percentage, PositiveMoney, Shares, Usd }
 
@@ -13,7 +14,16 @@ pub fn parse_command(line: [u8], sender: Name) -> Command {
   claim if succeeds { has_amounts_as_written(result, line.word_list()) }
 
   text = line.utf8() else fail Refusal.unknown_command
-  match text.words().list() {
+  words = text.words().list()
+  match words {
+    ["AGREE", version] => :agree(parse_number(version))
+    ["RETRACT"] => :retract
+    else => :act(parse_action(words, sender))
+  }
+}
+
+fn parse_action(words: [Str], sender: Name) -> Action {
+  match words {
     ["START", valuation, held] => :start(parse_positive_money(valuation), parse_shares(held))
     ["ADD", name] => :change(:add(parse_name(name)))
     ["REMOVE", name] => :change(:remove(parse_name(name)))
@@ -29,8 +39,6 @@ pub fn parse_command(line: [u8], sender: Name) -> Command {
     ["PRORATA", name, "yes"] => :change(:set_pro_rata(parse_name(name), true))
     ["PRORATA", name, "no"] => :change(:set_pro_rata(parse_name(name), false))
     ["RESERVE", name, amount] => :change(:set_reserve(parse_name(name), parse_money(amount)))
-    ["AGREE", version] => :agree(parse_number(version))
-    ["RETRACT"] => :retract
     [word, ..] if is_command(word) => fail Refusal.bad_arguments
     else => fail Refusal.unknown_command
   }
@@ -127,7 +135,12 @@ spec fn says_percent(words: [List<u8>], at: Size, percent: Percent) -> Bool {
 // Each amount and percentage in the command is just what the word in its place says. There's no
 // `else`, so a new kind of command needs an arm of its own.
 spec fn has_amounts_as_written(command: Command, words: [List<u8>]) -> Bool {
-  match command {
+  action = match command {
+    :act(action) => action
+    :agree(_) | :retract => return true
+  }
+
+  match action {
     :start(amount, _) | :change(:set_valuation(amount)) => says(words, 1, amount.units)
     :change(:set_offer(_, amount)) => says(words, 1, amount.units)
     :change(:set_pool(percent)) => says_percent(words, 1, percent)
@@ -139,6 +152,5 @@ spec fn has_amounts_as_written(command: Command, words: [List<u8>]) -> Bool {
       and if note.cap is some(cap) { says(words, 4, cap.units) } else { words.get(4) == "none" }
     :change(:set_note(_, none) | :add(_) | :remove(_) | :set_held(_, _)) => true
     :change(:set_pro_rata(_, _)) => true
-    :agree(_) | :retract => true
   }
 }

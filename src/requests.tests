@@ -1,12 +1,12 @@
 fn parse(line: Str) -> Command { parse_command(line, "ann") }
 
-expect parse(" POOL \t 12.5 ") == :change(:set_pool(12.5))
-expect parse("INVEST 0") == :change(:set_offer("ann", 0))
-expect parse("INVEST 1000000000000") == :change(:set_offer("ann", 1_000_000_000_000))
-expect parse("INVEST {"0".repeat(1_000)}7.05") == :change(:set_offer("ann", 7.05))
+expect parse(" POOL \t 12.5 ") == :act(:change(:set_pool(12.5)))
+expect parse("INVEST 0") == :act(:change(:set_offer("ann", 0)))
+expect parse("INVEST 1000000000000") == :act(:change(:set_offer("ann", 1_000_000_000_000)))
+expect parse("INVEST {"0".repeat(1_000)}7.05") == :act(:change(:set_offer("ann", 7.05)))
 
 expect parse("NOTE eve 5 99.99 none")
-  == :change(:set_note("eve", Note { amount: 5, discount: 99.99, cap: none }))
+  == :act(:change(:set_note("eve", Note { amount: 5, discount: 99.99, cap: none })))
 
 expect parse("pool 1") fails :unknown_command
 expect parse_command([0xff], "ann") fails :unknown_command

@@ -6,9 +6,11 @@ import ./formulas { obstacle_to }
 import ./refusal { Refusal }
 import ./terms { Change, Name, Party, Percent, PositiveMoney, Shares, Terms, Usd }
 
-// A command that made a version, and who sent it, with the role that they had then.
-pub data LastChange { sender: Caller, action: Action }
+// A command that sets the terms. Only these can make a version, so only these are saved with one.
 pub type Action = start(valuation: PositiveMoney, held: Shares) | change(Change)
+
+// The command that made a version, and who sent it, with the role that they had then.
+pub data LastChange { sender: Caller, action: Action }
 
 pub type Round {
   pub readonly version: Int,  // Counts from 1, and goes up with each change to the terms.

@@ -3,8 +3,8 @@ import server/saved_state
 import server/store
 import ./access { Caller }
 import ./refusal { Refusal }
-import ./round { Round, View }
-import ./terms { Change, Name, PositiveMoney, Shares }
+import ./round { Action, Round, View }
+import ./terms { Name }
 
 pub type State { pub readonly round: Round? = none }
 
@@ -38,11 +38,8 @@ pub proof fn a_new_state_is_solved() { claim State {}.is_solved() }
 
 pub const database = saved_state.Database<State>.new()
 
-pub type Command =
-  | start(valuation: PositiveMoney, held: Shares)
-  | change(Change)
-  | agree(version: Int)
-  | retract
+// A party either acts on the terms, or answers them.
+pub type Command = act(Action) | agree(version: Int) | retract
 
 fn State.round_to_edit(edit self) -> edit Round fails Refusal {
   edit current = @round else fail Refusal.not_started
@@ -51,22 +48,22 @@ fn State.round_to_edit(edit self) -> edit Round fails Refusal {
 
 // Why a command is refused, or none if it's accepted.
 pub spec fn State.objection(self, caller: Caller, command: Command) -> Refusal? {
-  if command is :start(_, held) {
+  if command is :act(:start(_, held)) {
     if caller.role is :investor { return :forbidden }
     if held == 0 { return :no_shares_held }
     return if @round is none { none } else { :already_started }
   }
 
   current = @round else return :not_started
-  if command is :change(change) { return current.objection(caller, change) }
+  if command is :act(:change(change)) { return current.objection(caller, change) }
   if not current.terms().lists(caller.name) { return :forbidden }
   if command is :agree(version) and version != current.version { :wrong_version } else { none }
 }
 
 spec fn is_outcome(before: Round?, caller: Caller, command: Command, now: Round) -> Bool {
   match command {
-    :start(valuation, held) => before is none and now.is_first(caller, valuation, held)
-    :change(change) => before is some(was) and now.is_after_change(was, caller, change)
+    :act(:start(valuation, held)) => before is none and now.is_first(caller, valuation, held)
+    :act(:change(change)) => before is some(was) and now.is_after_change(was, caller, change)
     :agree(_) => before is some(was) and now.is_after_answer(was, caller.name, true)
     :retract => before is some(was) and now.is_after_answer(was, caller.name, false)
   }
@@ -81,12 +78,12 @@ pub fn State.run(edit self, caller: Caller, command: Command) -> Int {
   }
 
   match command {
-    :start(valuation, held) => {
+    :act(:start(valuation, held)) => {
       started = round.start(caller, valuation, held)
       if @round is not none { fail Refusal.already_started }
       @round = started
     }
-    :change(change) => @round_to_edit().change(caller, change)
+    :act(:change(change)) => @round_to_edit().change(caller, change)
     :agree(version) => @round_to_edit().agree(caller, version)
     :retract => @round_to_edit().retract(caller)
   }
