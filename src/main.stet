@@ -18,6 +18,7 @@ import ./seats { Seats }
 import ./state { database }
 import ./talk
 import ./wrong_tokens { WrongTokens }
+import ./token_lists
 
 // The claims in talk.stet cover every way to see or change the round.
 claim never uses talk.follow_round except [talk.handle_connection]
@@ -33,7 +34,7 @@ claim never uses round.Round.agree except [state.State.run]
 claim never uses round.Round.retract except [state.State.run]
 
 // Every list of tokens is checked as it's read.
-claim never uses config.tokens_from_env except [access.read_tokens]
+claim never uses config.tokens_from_env except [token_lists.read_tokens]
 
 data Options is cli.Cli {
   listen: net.Address,  // where clients connect
