@@ -31,14 +31,15 @@ fn pro_rata_amounts(terms: Terms, stakes: [Shares]) -> List<Usd?> {
   claim are_pro_rata_amounts(terms, stakes, result)
   claim do_rights_fit(terms, result)
 
-  round: Usd = terms.size else terms.raised()
+  round_amount: Usd = terms.size else terms.raised()
   all_stakes = stakes.sum()
   amounts: List<Usd?> = List.filled_by(stakes.size, i => {
     if not terms.parties[i].has_pro_rata { return none }
-    round.mul_div(stakes[i], all_stakes, :down) else panic("a stake is part of all the stakes")
+    round_amount.mul_div(stakes[i], all_stakes, :down)
+      else panic("a stake is part of all the stakes")
   })
 
-  proof allocation_rules.parts_fit_in_whole(amounts, stakes, round.units, all_stakes)
+  proof allocation_rules.parts_fit_in_whole(amounts, stakes, round_amount.units, all_stakes)
   amounts
 }
 

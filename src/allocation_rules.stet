@@ -14,12 +14,12 @@ pub spec fn raised_by(terms: Terms) -> Int {
 
 // Just the parties with the right have an amount, which is their stake's part of the round.
 pub spec fn are_pro_rata_amounts(terms: Terms, stakes: [Int], amounts: [Usd?]) -> Bool {
-  round = terms.size?.units else raised_by(terms)
+  round_amount = terms.size?.units else raised_by(terms)
   amounts.size == stakes.size == terms.parties.size
     and stakes.sum() > 0
     and every i, party in terms.parties {
       (amounts[i] is not none) == party.has_pro_rata
-        and if party.has_pro_rata { cents(amounts[i]) == round * stakes[i] / stakes.sum() }
+        and if party.has_pro_rata { cents(amounts[i]) == round_amount * stakes[i] / stakes.sum() }
     }
 }
 

@@ -138,8 +138,8 @@ pub fn solve(terms: Terms) -> CapTable {
 
   if terms.parties.all(party => party.held == 0) { fail Refusal.no_shares_held }
 
-  valuation = round_valuation(terms)
-  capitalization = solve_capitalization(terms.parties, valuation)
+  round_valuation = valuation_less_pool(terms)
+  capitalization = solve_capitalization(terms.parties, round_valuation)
 
   spec exact_stakes = stakes_of(terms.parties, value)
   prove every i, party in terms.parties {
@@ -147,7 +147,7 @@ pub fn solve(terms: Terms) -> CapTable {
   }
 
   // The pro rata amounts depend on the notes' shares, which don't depend on who is allocated what.
-  conversions = terms.parties.map(party => conversion_for(party, valuation, capitalization))
+  conversions = terms.parties.map(party => conversion_for(party, round_valuation, capitalization))
   stakes: List<Shares> = List.filled_by(conversions.size, i => {
     terms.parties[i].held + (conversions[i]?.shares else 0)
   })
@@ -180,7 +180,7 @@ pub fn solve(terms: Terms) -> CapTable {
         and row.pro_rata == allocations[i].pro_rata
     }
 
-    rows.push(row_for(party, conversions[at], allocations[at], valuation, capitalization))
+    rows.push(row_for(party, conversions[at], allocations[at], round_valuation, capitalization))
   }
 
   prove rows.map(row => row.party.held + row.converted()) == stakes
@@ -194,7 +194,7 @@ pub fn solve(terms: Terms) -> CapTable {
   CapTable {
     terms,
     capitalization,
-    price: shown_price(valuation, capitalization),
+    price: shown_price(round_valuation, capitalization),
     rows,
     pool,
     total,
@@ -203,7 +203,7 @@ pub fn solve(terms: Terms) -> CapTable {
 
 // What the capitalization is worth at the round's price. That's the pre-money valuation less the
 // pool, whose value is a percentage of the post-money valuation.
-fn round_valuation(terms: Terms) -> RoundValuation {
+fn valuation_less_pool(terms: Terms) -> RoundValuation {
   spec value = value_without_pool(terms)
 
   claim if value <= 0 { fails :oversubscribed } else { succeeds and result == value * whole }
@@ -217,11 +217,11 @@ fn round_valuation(terms: Terms) -> RoundValuation {
 
 // The lower of a note's two valuations, since that gives it more shares. A tie goes to the
 // discount.
-fn best_valuation(note: Note, round: RoundValuation) -> (Valuation, Basis) {
-  claim result.0 == lower_valuation(note, round / whole)
-  claim (result.1 is :cap) == formulas.is_cap_cheaper(note, round / whole)
+fn best_valuation(note: Note, round_valuation: RoundValuation) -> (Valuation, Basis) {
+  claim result.0 == lower_valuation(note, round_valuation / whole)
+  claim (result.1 is :cap) == formulas.is_cap_cheaper(note, round_valuation / whole)
 
-  discounted = round / whole * (whole - note.discount.units)
+  discounted = round_valuation / whole * (whole - note.discount.units)
   cap = note.cap else return (discounted, :discount)
   capped = i128(cap.units) * units_per_cent
   if capped < discounted { (capped, :cap) } else { (discounted, :discount) }
@@ -229,12 +229,12 @@ fn best_valuation(note: Note, round: RoundValuation) -> (Valuation, Basis) {
 
 // Solves the equation at the top of this file, and rounds down. The fractions are added exactly,
 // which takes big integers, because three rounded thirds would leave room where there's none.
-fn solve_capitalization(parties: [Party], round: RoundValuation) -> PositiveShares {
+fn solve_capitalization(parties: [Party], round_valuation: RoundValuation) -> PositiveShares {
   require parties.size <= max_parties
 
-  spec exact = capitalization_of(parties, round / whole)
+  spec exact = capitalization_of(parties, round_valuation / whole)
 
-  claim if do_notes_take_everything(parties, round / whole) {
+  claim if do_notes_take_everything(parties, round_valuation / whole) {
     fails :oversubscribed
   } else if 1 <= exact <= max_shares {
     succeeds and result == exact
@@ -242,16 +242,16 @@ fn solve_capitalization(parties: [Party], round: RoundValuation) -> PositiveShar
     fails :too_many_shares
   }
 
-  claim if succeeds { is_consistent(parties, round / whole, result) }
+  claim if succeeds { is_consistent(parties, round_valuation / whole, result) }
 
   var numerator = Integer.from_int(0), denominator = Integer.from_int(1)
   for at, party in parties {
-    invariant numerator.value() == numerator_of(parties[..at], round / whole)
-    invariant denominator.value() == denominator_of(parties[..at], round / whole)
+    invariant numerator.value() == numerator_of(parties[..at], round_valuation / whole)
+    invariant denominator.value() == denominator_of(parties[..at], round_valuation / whole)
 
     note = party.note else continue
     amount = Integer.from_i128(i128(note.amount.units) * units_per_cent)
-    valuation = Integer.from_i128(best_valuation(note, round).0)
+    valuation = Integer.from_i128(best_valuation(note, round_valuation).0)
     numerator = numerator.mul(valuation).add(amount.mul(denominator))
     denominator = denominator.mul(valuation)
   }
@@ -263,16 +263,16 @@ fn solve_capitalization(parties: [Party], round: RoundValuation) -> PositiveShar
   division = denominator.mul_int(held).div_rem_floor(left) else panic("`left` is positive")
   shares = division.quotient.to_int() else fail Refusal.too_many_shares
   capitalization = PositiveShares.of(shares) else fail Refusal.too_many_shares
-  proof solver_proofs.solution_is_consistent(held, parties, round / whole, capitalization)
+  proof solver_proofs.solution_is_consistent(held, parties, round_valuation / whole, capitalization)
   capitalization
 }
 
 fn conversion_for(
   party: Party,
-  round: RoundValuation,
+  round_valuation: RoundValuation,
   capitalization: PositiveShares,
 ) -> Conversion? {
-  spec value = round / whole
+  spec value = round_valuation / whole
   spec converted = converted_for(party, value, capitalization)
 
   claim if converted > max_shares { fails :too_many_shares } else { succeeds }
@@ -284,7 +284,7 @@ fn conversion_for(
 
   note = try party.note
   proof solver_proofs.lower_valuation_is_better(note, value, capitalization)
-  (valuation, basis) = best_valuation(note, round)
+  (valuation, basis) = best_valuation(note, round_valuation)
   shares = shares_for(note.amount, valuation, capitalization)
   Conversion { shares, basis, price: shown_price(valuation, capitalization) }
 }
@@ -293,12 +293,12 @@ fn row_for(
   party: Party,
   conversion: Conversion?,
   allocated: Allocation,
-  round: RoundValuation,
+  round_valuation: RoundValuation,
   capitalization: PositiveShares,
 ) -> Row {
   proved require allocated.amount <= party.offer
 
-  spec exact = at_round_price(allocated.amount, round / whole, capitalization)
+  spec exact = at_round_price(allocated.amount, round_valuation / whole, capitalization)
 
   claim if exact > max_shares {
     fails :too_many_shares
@@ -309,7 +309,7 @@ fn row_for(
   Row {
     party,
     conversion,
-    bought: shares_for(allocated.amount, round, capitalization),
+    bought: shares_for(allocated.amount, round_valuation, capitalization),
     cut: party.offer - allocated.amount,
     pro_rata: allocated.pro_rata,
   }

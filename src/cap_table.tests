@@ -1,4 +1,4 @@
-import ./terms { Name, Percentage, PositiveMoney, Usd }
+import ./terms { Name, PercentagePoints, PositiveMoney, Usd }
 
 fn terms_of(valuation: PositiveMoney, pool: Percent, parties: List<Party>) -> Terms {
   Terms { valuation, pool, parties }
@@ -166,7 +166,7 @@ fn Sample.party(self) -> Party {
   if @note is some((amount, discount, cap)) {
     party.note = Note {
       amount: Usd.units(1 + Int(amount) * 301),
-      discount: Percentage.units(Int(discount) * 19),
+      discount: PercentagePoints.units(Int(discount) * 19),
       cap: if cap is some(steps) { Usd(2_000_000 + Int(steps) * 50_000) } else { none },
     }
   }
@@ -177,7 +177,7 @@ fn Sample.party(self) -> Party {
 test "the solution agrees with a spreadsheet's" (valuation: u16, pool: u8, samples: [Sample; 5]) {
   proposed = terms_of(
     Usd(5_000_000 + Int(valuation) * 333),
-    Percentage.units(Int(pool) * 9),
+    PercentagePoints.units(Int(pool) * 9),
     [ann] + samples.map(sample => sample.party()),
   )
   solved = solve(proposed)

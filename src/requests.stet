@@ -2,7 +2,7 @@
 import ./refusal { Refusal }
 import ./round { Action }
 import ./state { Command }
-import ./terms { Money, Name, Note, Percent, Percentage, PositiveMoney, Shares, Usd }
+import ./terms { Money, Name, Note, Percent, PercentagePoints, PositiveMoney, Shares, Usd }
 
 // Returns the token in a connection's first line.
 pub fn parse_login(line: [u8]) -> Text? {
@@ -74,7 +74,7 @@ fn parse_percent(word: Str) -> Percent {
 
   // Three digits may be the end of an amount that has a space in it, as in 250 000.
   if word.cut('.').0.size > 2 { fail Refusal.bad_arguments }
-  Percent.of(Percentage.units(parse_hundredths(word))) else fail Refusal.bad_arguments
+  Percent.of(PercentagePoints.units(parse_hundredths(word))) else fail Refusal.bad_arguments
 }
 
 // This is stricter than `Decimal.read`, since 250.000 is a quarter of a million in much of Europe.

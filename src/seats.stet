@@ -5,7 +5,7 @@ import ./access { Caller }
 const max_seats_per_party = 16
 const seats_for_founders = 16
 
-pub shared port Seats = Seating { reserve, release }
+pub shared port Seats = Seating { occupy, release }
 
 // However a connection ends, even in a panic, its seat is dropped and so released.
 pub unique type Seat { id: Int } cleanup Seats.release(id)
@@ -23,7 +23,7 @@ pub fn new(slots: Size) -> Seating { Seating { slots } }
 fn max_investor_seats(slots: Size) -> Int { slots * 3 / 4 - seats_for_founders }
 
 // Returns none if the party, or the investors together, have all the seats that they may.
-fn Seating.reserve(edit self, caller: Caller) -> Seat? {
+fn Seating.occupy(edit self, caller: Caller) -> Seat? {
   // Only a founder's own connections can be the reason to refuse them.
   claim if caller.role is :founder {
     (result is none) == ((old @holders).count((_, holder) => holder.name == caller.name) >= 16)

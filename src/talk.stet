@@ -33,7 +33,7 @@ pub fn handle_connection(edit connection: listener.Connection, accounts: Account
 
   match accounts.sign_in(connection.socket, token) {
     :valid(caller) => {
-      _seat = Seats.reserve(caller) else return connection.send("ERR try_later\n")
+      _seat = Seats.occupy(caller) else return connection.send("ERR try_later\n")
       connection.send("HELLO {caller.name} {caller.role.name}\n")
       follow_round(edit connection, caller)
     }

@@ -6,11 +6,14 @@ import ./refusal { Refusal }
 pub const max_parties = 500
 pub const max_shares = 1_000_000_000_000
 
+// These two are units, with no range. A sum of offers is a Usd, since it may pass a trillion.
 pub type Usd = Decimal(2)
+pub type PercentagePoints = Decimal(2)
+
+// These have the ranges that a command may give.
 pub type Money = Usd where 0 <= it <= 1_000_000_000_000
 pub type PositiveMoney = Usd where 0 < it <= 1_000_000_000_000
-pub type Percentage = Decimal(2)
-pub type Percent = Percentage where 0 <= it < 100
+pub type Percent = PercentagePoints where 0 <= it < 100
 pub type Shares = Int where 0 <= it <= max_shares
 
 // A name has no spaces or control characters, so it can't pass for another field or line.
@@ -32,6 +35,8 @@ pub data Party {
   reserve: Money = 0,  // How much of the round is kept for them.
 }
 
+// Before rounds had sizes, every offer was taken in full and the field was called `investment`. It
+// keeps that name on disk, so that those rounds still open.
 pub Party is store.Row { offer as "investment" }
 
 pub data Terms {
