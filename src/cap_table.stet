@@ -130,8 +130,6 @@ pub spec fn CapTable.is_solution(self) -> Bool {
 }
 
 pub fn solve(terms: Terms) -> CapTable {
-  spec value = value_without_pool(terms)
-
   // Terms are refused only if they have no answer or pass the limit on shares.
   claim if obstacle_to(terms) is some(reason) { fails reason } else { succeeds }
   claim if succeeds { result.terms == terms and result.is_solution() }
@@ -141,64 +139,18 @@ pub fn solve(terms: Terms) -> CapTable {
   round_valuation = valuation_less_pool(terms)
   capitalization = solve_capitalization(terms.parties, round_valuation)
 
-  spec exact_stakes = stakes_of(terms.parties, value)
-  prove every i, party in terms.parties {
-    party.held + converted_for(party, value, capitalization) == exact_stakes[i] <= capitalization
-  }
-
   // The pro rata amounts depend on the notes' shares, which don't depend on who is allocated what.
-  conversions = terms.parties.map(party => conversion_for(party, round_valuation, capitalization))
-  stakes: List<Shares> = List.filled_by(conversions.size, i => {
-    terms.parties[i].held + (conversions[i]?.shares else 0)
-  })
-
-  prove stakes == exact_stakes
+  conversions = convert_notes(terms.parties, round_valuation, capitalization)
+  stakes = stakes_after(terms.parties, conversions)
   allocations = allocation.allocate(terms, stakes)
+  proof solver_proofs.only_the_total_is_left(terms, stakes, allocations)
+  rows = buy_shares(terms.parties, conversions, allocations, round_valuation, capitalization)
 
-  spec exact_owned =
-    stakes.sum() + allocations.sum(each => at_round_price(each.amount, value, capitalization))
-  prove exact_owned >= 0
-  prove allocations == allocation.allocate(terms, exact_stakes)
-  prove obstacle_to(terms)
-    == if exact_owned * whole > max_shares * (whole - terms.pool.units) {
-      some(Refusal.too_many_shares)
-    } else {
-      none
-    }
-
-  spec purchases = allocations.map(each => at_round_price(each.amount, value, capitalization))
-  prove every purchase in purchases { 0 <= purchase <= purchases.sum() }
-
-  var rows = List<Row>()
-  for at, party in terms.parties {
-    invariant rows.size == at
-    invariant every i, row in rows {
-      row.party == terms.parties[i]
-        and row.conversion == conversions[i]
-        and row.bought == purchases[i]
-        and row.allocation() == allocations[i].amount
-        and row.pro_rata == allocations[i].pro_rata
-    }
-
-    rows.push(row_for(party, conversions[at], allocations[at], round_valuation, capitalization))
-  }
-
-  prove rows.map(row => row.party.held + row.converted()) == stakes
-  prove rows.map(row => Allocation { amount: row.allocation(), pro_rata: row.pro_rata })
-    == allocations
-  prove rows.map(row => row.bought) == purchases
-  prove rows.sum(row => row.shares()) == exact_owned
   owned = Shares.of(rows.sum(row => row.shares())) else fail Refusal.too_many_shares
   pool = pool_beside(owned, terms.pool)
   total = Shares.of(owned + pool) else fail Refusal.too_many_shares
-  CapTable {
-    terms,
-    capitalization,
-    price: shown_price(round_valuation, capitalization),
-    rows,
-    pool,
-    total,
-  }
+  price = shown_price(round_valuation, capitalization)
+  CapTable { terms, capitalization, price, rows, pool, total }
 }
 
 // What the capitalization is worth at the round's price. That's the pre-money valuation less the
@@ -267,6 +219,43 @@ fn solve_capitalization(parties: [Party], round_valuation: RoundValuation) -> Po
   capitalization
 }
 
+// Each party's conversion, in the order of the rows.
+fn convert_notes(
+  parties: [Party],
+  round_valuation: RoundValuation,
+  capitalization: PositiveShares,
+) -> List<Conversion?> {
+  spec value = round_valuation / whole
+
+  proved require not do_notes_take_everything(parties, value)
+  proved require capitalization == capitalization_of(parties, value)
+
+  claim succeeds and result.size == parties.size
+  claim if succeeds {
+    every i, party in parties {
+      party.held + (result[i]?.shares else 0) == stakes_of(parties, value)[i] <= capitalization
+    }
+  }
+
+  claim if succeeds {
+    every i, party in parties {
+      (result[i]?.shares else 0) == converted_for(party, value, capitalization)
+        and is_explained(party, result[i], value, capitalization)
+        and if party.note is some(note) {
+          (result[i]?.shares else 0) >= at_round_price(note.amount, value, capitalization)
+        }
+    }
+  }
+
+  prove every i, party in parties {
+    party.held + converted_for(party, value, capitalization)
+      == stakes_of(parties, value)[i]
+      <= capitalization
+  }
+
+  parties.map(party => conversion_for(party, round_valuation, capitalization))
+}
+
 fn conversion_for(
   party: Party,
   round_valuation: RoundValuation,
@@ -287,6 +276,69 @@ fn conversion_for(
   (valuation, basis) = best_valuation(note, round_valuation)
   shares = shares_for(note.amount, valuation, capitalization)
   Conversion { shares, basis, price: shown_price(valuation, capitalization) }
+}
+
+// Each party's held and converted shares.
+fn stakes_after(parties: [Party], conversions: [Conversion?]) -> List<Shares> {
+  proved require conversions.size == parties.size
+  proved require every i, party in parties {
+    party.held + (conversions[i]?.shares else 0) <= max_shares
+  }
+
+  List.filled_by(parties.size, i => parties[i].held + (conversions[i]?.shares else 0))
+}
+
+// Spends each party's allocation at the round's price, which completes their row.
+fn buy_shares(
+  parties: [Party],
+  conversions: [Conversion?],
+  allocations: [Allocation],
+  round_valuation: RoundValuation,
+  capitalization: PositiveShares,
+) -> List<Row> {
+  proved require conversions.size == allocations.size == parties.size
+  proved require every i, party in parties {
+    party.held + (conversions[i]?.shares else 0) <= max_shares
+      and allocations[i].amount <= party.offer
+  }
+
+  spec value = round_valuation / whole
+  spec stakes = stakes_after(parties, conversions)
+  spec purchases = allocations.map(each => at_round_price(each.amount, value, capitalization))
+
+  claim if fails { fails :too_many_shares and purchases.sum() > max_shares }
+  claim if succeeds {
+    result.map(row => row.party.held + row.converted()) == stakes
+      and result.sum(row => row.shares()) == stakes.sum() + purchases.sum()
+  }
+
+  claim if succeeds {
+    result.map(row => row.party) == parties
+      and result.map(row => row.conversion) == conversions
+      and result.map(row => row.bought) == purchases
+      and result.map(row => Allocation { amount: row.allocation(), pro_rata: row.pro_rata })
+        == allocations
+  }
+
+  prove every purchase in purchases { 0 <= purchase <= purchases.sum() }
+
+  var rows = List<Row>()
+  for at, party in parties {
+    invariant rows.size == at
+    invariant every i, row in rows {
+      row.party == parties[i]
+        and row.conversion == conversions[i]
+        and row.bought == purchases[i]
+        and row.allocation() == allocations[i].amount
+        and row.pro_rata == allocations[i].pro_rata
+    }
+
+    rows.push(row_for(party, conversions[at], allocations[at], round_valuation, capitalization))
+  }
+
+  prove rows.map(row => row.party.held + row.converted()) == stakes
+  prove rows.map(row => row.bought) == purchases
+  rows
 }
 
 fn row_for(

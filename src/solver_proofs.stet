@@ -1,9 +1,11 @@
 // Why the solver's arithmetic meets the formulas. None of this runs.
+import ./allocation { Allocation }
 import ./formulas {
   at_better_price, at_round_price, converted_by, denominator_of, lower_valuation, note_count,
   numerator_of,
 }
-import ./terms { Note, Party }
+import ./refusal { Refusal }
+import ./terms { max_shares, Note, Party, Shares, Terms }
 
 proof fn common_factor_cancels(a: Int, b: Int, factor: Int) {
   require a >= 0, b > 0, factor > 0
@@ -102,4 +104,29 @@ pub proof fn oversubscribed_notes_take_everything(
   claim converted_by(parties, value, capitalization) + note_count(parties) >= capitalization
 
   each_note_loses_at_most_a_share(parties, value, capitalization)
+}
+
+// ## The whole round
+
+// Once the round is shared out, all that can still stand in the way is a total over a trillion.
+pub proof fn only_the_total_is_left(terms: Terms, stakes: [Shares], allocations: [Allocation]) {
+  spec value = formulas.value_without_pool(terms)
+  spec capitalization = formulas.capitalization_of(terms.parties, value)
+
+  require any party in terms.parties { party.held > 0 }
+  require value > 0, not formulas.do_notes_take_everything(terms.parties, value)
+  require capitalization <= max_shares, stakes == formulas.stakes_of(terms.parties, value)
+  require allocations == allocation.allocate(terms, stakes)
+
+  spec bought = allocations.map(each => at_round_price(each.amount, value, capitalization)).sum()
+
+  claim stakes.sum() >= 0 and bought >= 0
+  claim formulas.obstacle_to(terms)
+    == if (stakes.sum() + bought) * 10_000 > max_shares * (10_000 - terms.pool.units) {
+      some(Refusal.too_many_shares)
+    } else {
+      none
+    }
+
+  prove allocations == allocation.allocate(terms, formulas.stakes_of(terms.parties, value))
 }
