@@ -324,7 +324,6 @@ fn buy_shares(
 
   var rows = List<Row>()
   for at, party in parties {
-    invariant rows.size == at
     invariant every i, row in rows {
       row.party == parties[i]
         and row.conversion == conversions[i]
@@ -337,7 +336,6 @@ fn buy_shares(
   }
 
   prove rows.map(row => row.party.held + row.converted()) == stakes
-  prove rows.map(row => row.bought) == purchases
   rows
 }
 

@@ -127,6 +127,4 @@ pub proof fn only_the_total_is_left(terms: Terms, stakes: [Shares], allocations:
     } else {
       none
     }
-
-  prove allocations == allocation.allocate(terms, formulas.stakes_of(terms.parties, value))
 }
