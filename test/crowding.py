@@ -4,31 +4,21 @@
 The server is given few file descriptors, so that it's quick to fill.
 """
 import contextlib
-import os
 import random
-import resource
 import socket
-import subprocess
 import tempfile
 import time
 
-PORT = int(os.environ["PORT"])
+from built_server import HOST, PORT, running, token
+
 FOUNDERS = ["ann", "bob"]
 INVESTORS = [f"investor-{i}" for i in range(499)]
-
-
-def token(name):
-    return f"{name}-0123456789abcdef"
-
-
-def token_list(names):
-    return ",".join(f"{name}:{token(name)}" for name in names)
 
 
 class Client:
     def __init__(self, name):
         self.name = name
-        self.connection = socket.create_connection(("127.0.0.1", PORT), timeout=60)
+        self.connection = socket.create_connection((HOST, PORT), timeout=60)
         self.lines = self.connection.makefile()
         self.send(f"LOGIN {token(name)}")
 
@@ -56,23 +46,13 @@ class Client:
 @contextlib.contextmanager
 def server_with(files):
     """Runs a new server, and gives a list of clients that are closed before it's stopped."""
-    settings = {"FOUNDERS": token_list(FOUNDERS), "INVESTORS": token_list(INVESTORS)}
-    server = subprocess.Popen(
-        [os.environ["PROGRAM"], "--listen", f"127.0.0.1:{PORT}"],
-        env=os.environ | settings | {"DATA": tempfile.mkdtemp(dir=".")},
-        stdout=subprocess.PIPE,
-        preexec_fn=lambda: resource.setrlimit(resource.RLIMIT_NOFILE, (files, files)),
-    )
-    held = []
-    try:
-        assert server.stdout.readline(), "the server didn't start"
-        yield held
-    finally:
-        for client in held:
-            client.close()
-        server.terminate()
-        exit_code = server.wait()
-    assert exit_code == 0, "the server didn't stop cleanly"
+    with running(FOUNDERS, INVESTORS, files, DATA=tempfile.mkdtemp(dir=".")):
+        held = []
+        try:
+            yield held
+        finally:
+            for client in held:
+                client.close()
 
 
 def sign_in(names, held, at_once=1):

@@ -5,18 +5,15 @@ Each of 499 investors has a note and invests. Then the round is sized, and they 
 rights and reserves. Each result is compared with Python's exact fractions.
 """
 import asyncio
-import os
 import time
 from fractions import Fraction
 from math import ceil, floor
 
+from built_server import HOST, PORT, running, token
+
 INVESTORS = [f"investor-{i:023}" for i in range(499)]
 VALUATION, POOL, HELD = 10**12, Fraction("12.34") / 100, 10**11
 SIZE = 10**12 - 1
-
-
-def token(name):
-    return f"{name}-0123456789abcdef"
 
 
 def note(i):
@@ -87,7 +84,7 @@ class Client:
     async def connect(self, name):
         self.name, self.model, self.replies = name, [], asyncio.Queue()
         self.all_agreed = asyncio.Event()
-        self.reader, self.writer = await asyncio.open_connection("127.0.0.1", os.environ["PORT"])
+        self.reader, self.writer = await asyncio.open_connection(HOST, PORT)
         self.listening = asyncio.create_task(self.listen())
         assert (await self.ask(f"LOGIN {token(name)}")).startswith("HELLO")
         return self
@@ -169,21 +166,8 @@ async def settle(ann, investors, last_change, allocations):
 
 
 async def main():
-    tokens = {
-        "FOUNDERS": f"ann:{token('ann')}",
-        "INVESTORS": ",".join(f"{name}:{token(name)}" for name in INVESTORS),
-    }
-    server = await asyncio.create_subprocess_exec(
-        os.environ["PROGRAM"], "--listen", f"127.0.0.1:{os.environ['PORT']}",
-        env=os.environ | tokens, stdout=asyncio.subprocess.PIPE,
-    )
-    try:
-        assert await server.stdout.readline(), "the server didn't start"
+    with running(["ann"], INVESTORS):
         await asyncio.wait_for(negotiate(), 240)
-    finally:
-        server.terminate()
-        exit_code = await server.wait()
-    assert exit_code == 0, "the server didn't stop cleanly"
 
 
 asyncio.run(main())
