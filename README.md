@@ -1,8 +1,16 @@
 # Shared funding round model
 
-A TCP server for a funding call. Founders and investors change one model of the round, and after
-each change the server solves the price, the early backers' conversions and the staff pool together.
-Founders are sent every row. Each investor is sent their own row and the totals.
+This is a TCP server for a funding call, in which a company's founders and investors work out who
+will own what. They all change one model of the round, and after each change the server works out
+the price of a share and everyone's shares. Founders are sent every party's row. Each investor is
+sent their own row and the totals.
+
+- The *valuation* is what the company is worth before the new money, and it sets the share price.
+- A *note* is money that an early backer has already put in, which converts into shares now.
+- A note's *discount* is a percentage off the price that the new money pays.
+- A note's *cap* is the highest valuation that it converts at. The backer gets the better of the
+  discount and the cap.
+- The *pool* is the shares set aside for staff, as a percentage of the company after the round.
 
 **Founders: an investor can work out other people's figures by arithmetic.** The totals are exact
 and live, so when someone makes an offer, every investor in the round sees `raised` go up by just
@@ -14,34 +22,17 @@ An investor can also propose terms that have no answer, and learn from which one
 the notes add up to. Only the sender sees a refusal, so you won't know that they tried. No names
 come with these figures, but in a small round it's easy to tell whose they are.
 
-## Running it
-Give each party a random token of 16 to 1,000 bytes, with no white space in it. The round is saved
-in the folder that DATA names, or in ./data.
+## A first round
+Build the server, and start it with a secret *token* for each party. Ann is a founder, and the
+others are investors. For a real call, read [Running a server](#running-a-server) first.
 
     stet build
     export FOUNDERS=ann:ann-0123456789abcdef
-    export INVESTORS=eve:eve-0123456789abcdef,ivy:ivy-0123456789abcdef
+    export INVESTORS=eve:eve-0123456789abcdef,ivy:ivy-0123456789abcdef,joe:joe-0123456789abcdef
     tmp/main --listen 127.0.0.1:9000
 
-A list may also be JSON, as in `{"ivy-0123456789abcdef":"ivy"}`, which a token with a comma, a
-colon or a double quote needs. There the token comes first.
-
-A name is 1 to 32 lower-case letters, digits or hyphens. In either form, a name of 16 bytes or more
-can't have a token that would be a valid name, since the server couldn't tell whether that pair was
-written backwards. So give a long name a token of 33 bytes or more, or one with a capital in it.
-
-If any token breaks these rules, the server exits with 2 before it listens or touches the folder.
-Its message names the setting and the rule, and shows none of the value.
-
-Traffic isn't encrypted, so parties on other machines should come through a TLS proxy or SSH.
-
-The server counts the sign-ins that get `ERR bad_token`. It logs the count to standard error at the
-1st, the 10th, the 100th and each later power of ten, with no part of any token:
-
-    sign-ins with a wrong token since the server started: 100
-
-Ann connects, as with `nc 127.0.0.1 9000`, and sets the round up. Eve is an early backer, who put in
-$1M at a 20% discount or a $5M cap.
+Ann connects, as with `nc 127.0.0.1 9000`, and sets the round up. The valuation is $11.5M, and she
+holds 8,000,000 shares. Eve has a note of $1M with a 20% discount and a $5M cap. The pool is 10%.
 
     LOGIN ann-0123456789abcdef
     START 11500000 8000000
@@ -55,7 +46,7 @@ Ivy connects and offers $3.5M.
     LOGIN ivy-0123456789abcdef
     INVEST 3500000
 
-Ann is then sent this. Ivy is sent the same without Ann's and Eve's rows, and can say `AGREE 6`.
+Ann is then sent this. Ivy is sent the same without Ann's and Eve's rows.
 
     MODEL version=6 valuation=11500000.00 pool=10.00 raised=3500000.00 price=1.000000
     ROW ann shares=8000000 percent=53.3333 held=8000000 invested=0.00 bought=0 agreed=no
@@ -65,16 +56,27 @@ Ann is then sent this. Ivy is sent the same without Ann's and Eve's rows, and ca
     LAST ivy INVEST 3500000.00
     END
 
+A share costs $1. Eve's discount would give her shares at $0.80, but her cap gives them at $0.50, so
+her note converts into 2,000,000. Ivy can now accept these terms by naming their version, with
+`AGREE 6`. Any change to the terms makes a new version, and clears everyone's agreement.
+
+**Founders: with few shares, rounding can wipe out a note.** Each party's shares are rounded down,
+and the pool is rounded up. After `START 8000000 100`, a share costs $80,000, so a note of $50,000
+at a 20% discount converts into none. An offer of $79,999 buys none either, and still counts in full
+as raised. After `START 8000000 1`, `POOL 10` gives the staff half the company. So start with enough
+shares that one is worth very little.
+
 ## Sharing out the round
 `INVEST` sets a party's *offer*, and their *allocation* is the part that's taken. A founder may give
 the round a *size*, and it then raises the sum of the offers or the size, whichever is less. An
 offer is never refused for being over the size. Offers are kept, so a party who was cut gets more
 when room opens up.
 
-A founder may also give a party a pro rata right, or reserve part of the round for them. Both can be
-set with no size, and outlast `SIZE none`. Reserves may add up to more than the size. A party's *pro
-rata amount* is the size (or with no size, what's raised) × their held and converted shares ÷
-everyone's held and converted shares, rounded down to a cent.
+A founder may also reserve part of the round for a party, or give them a *pro rata right*, which is
+first call on a part that matches what they already own. Both can be set with no size, and outlast
+`SIZE none`. Reserves may add up to more than the size. A party's *pro rata amount* is the size (or
+with no size, what's raised) × their held and converted shares ÷ everyone's held and converted
+shares, rounded down to a cent.
 
 If there's no size, or the offers fit it, each is taken in full. Otherwise an offer over the size
 counts as the size, and the size is handed out in three steps:
@@ -86,16 +88,26 @@ No step takes a party past their offer, or takes anything back. If what's left d
 it's split in proportion to what each party still lacks for that step, rounded down to cents. The
 spare cents go one each to the largest fractions that were dropped, and on a tie to the earlier row.
 
-Say that Ann goes on with the round above, and Joe, a third investor, has a token.
+Say that Ann goes on with the round above, on the same connection.
 
     SIZE 3500000
     ADD joe
     PRORATA eve yes
     RESERVE ivy 2500000
 
-Joe offers $1.5M and then Eve $1M, so $6M is offered for $3.5M. Eve has 2,000,000 of the 10,000,000 held
-and converted shares, so step 1 gives her a fifth of the size. Step 2 gives Ivy her reserve. That
-leaves $300,000 for step 3, which is split 300,000 : 1,000,000 : 1,500,000, as they lack.
+Joe connects and offers $1.5M.
+
+    LOGIN joe-0123456789abcdef
+    INVEST 1500000
+
+Then Eve connects and offers $1M.
+
+    LOGIN eve-0123456789abcdef
+    INVEST 1000000
+
+Now $6M is offered for $3.5M. Eve has 2,000,000 of the 10,000,000 held and converted shares, so
+step 1 gives her a fifth of the size. Step 2 gives Ivy her reserve. That leaves $300,000 for step 3,
+which is split 300,000 : 1,000,000 : 1,500,000, as they lack.
 
 | Party | Offer | Step 1 | Step 2 | Step 3 | Allocation |
 |-|-:|-:|-:|-:|-:|
@@ -120,11 +132,9 @@ on the server sends the model whenever the party's view of it changes, or `WAITI
 hasn't started or they're an investor who isn't in it. In the totals, `issued` is the shares for
 notes and new money together.
 
-A party may be signed in on 16 connections at once, and one more gets `ERR try_later`, as anyone
-does if the server is full. So does an investor who would take the room that's kept for founders,
-which is 16 connections plus a quarter of all that the server can hold. With 1,024 file descriptors
-it holds 704, and investors may have 512 of those. For more, raise `ulimit -n`. Nobody who is signed
-in is dropped to make room.
+A line may have up to 1,024 bytes, not counting its LF or CR LF. A longer one gets
+`ERR line_too_long`. A party may be signed in on 16 connections at once. One more gets
+`ERR try_later`, as anyone does if the server has [no room for them](#connections).
 
 | Command | Who | What it does |
 |-|-|-|
@@ -183,11 +193,71 @@ The *capitalization* is the shares already held plus those that the notes conver
     round's price = (valuation - pool percentage × (valuation + raised)) / capitalization
     note's price  = the lower of (round's price less the discount) and (cap / capitalization)
 
+So the valuation includes the converted notes and the pool, and neither dilutes the new money. A cap
+counts all that the notes convert into, so $1M at a $10M cap is a tenth of the company before the
+pool and the new money.
+
 src/cap_table.stet solves these with exact fractions, and rounds the capitalization and each
 purchase down to whole shares. Each party buys with their allocation. The pool is rounded up. Prices
 and percentages are rounded only to be shown.
 
+## Running a server
+The server listens where `--listen HOST:PORT` says, and reads these settings once, as it starts.
+
+| Setting | What it is |
+|-|-|
+| `FOUNDERS` | The founders' names and tokens |
+| `INVESTORS` | The investors' names and tokens. It may be left unset |
+| `DATA` | The folder that the round is saved in, which is ./data if it's unset |
+| `DATA_THERE` | Set it to 1 to have the server refuse to start without its saved data |
+
+Traffic isn't encrypted, so parties on other machines should come through a TLS proxy or SSH.
+
+### Tokens
+Give each party a random token. Nothing checks that it's random, or slows down guesses that come
+through a proxy. A list is `name:token` pairs with commas between them, or JSON with each token
+first, as in `{"ivy-0123456789abcdef":"ivy"}`.
+
+- A token is 16 to 1,000 bytes of UTF-8. It has no ASCII control character, and no white space of
+  any kind, such as a no-break space.
+- A token with a comma, a colon or a double quote needs the JSON form.
+- A name is 1 to 32 lower-case letters, digits or hyphens.
+- A name of 16 bytes or more can't have a token that would be a valid name, since the server
+  couldn't tell whether that pair was written backwards. So give a long name a token of 33 bytes or
+  more, or one with a capital in it.
+- No token is listed twice, and no name is both a founder's and an investor's.
+
+If a list breaks these rules, the server exits with 2 before it listens or touches the folder. Its
+message gives the rule, and shows none of the list.
+
+The round is saved under names, so you can give a party a new token and restart, and they keep their
+row. **A new token doesn't take back an agreement** that was given with the old one, and nor does
+removing the token. If a token has leaked, have its new holder send `RETRACT`, or make any change to
+the terms.
+
+The server counts the sign-ins that get `ERR bad_token`. It logs the count to standard error at the
+1st, the 10th, the 100th and each later power of ten, with no part of any token:
+
+    sign-ins with a wrong token since the server started: 100
+
+### The data folder
+A folder holds one round, which can't be started again. For another round, use another folder.
+
+**Set `DATA_THERE=1` once there's a round.** Without it, a mistyped `DATA` starts the server with no
+round, and only the log warns of it. With it, the server exits with 2 instead.
+
+**Restoring a copy of the folder uses version numbers again.** An `AGREE` that's sent again may then
+count for other terms, so have everyone read the model afresh before they agree.
+
+### Connections
+With 1,024 file descriptors the server holds 704 connections, and investors may have 512 of those.
+The rest is room that's kept for founders, which is 16 connections plus a quarter of all that the
+server can hold. For more, raise `ulimit -n`. Nobody who is signed in is dropped to make room.
+
 ## What's proved
+A proof covers every input, where a test covers only those that it tries. `stet prove` checks the
+proofs, and `stet test --scripts` runs the tests.
+
 The proofs are about a command once it's been read, and a party's *view*, which is the figures that
 they may see. Reading lines and writing them out are mostly only tested, as the last section says.
 
@@ -258,8 +328,8 @@ The program's own arithmetic can't overflow, apart from counters such as the ver
 
 ### Where the proofs stop
 - An investor can still work out others' figures from the totals, their own allocation and pro rata
-  amount, and `oversubscribed`. NOTES.md has examples. A missing `LAST` line also tells them
-  something: if the valuation or the pool has just moved, another investor moved it.
+  amount, and `oversubscribed`, as the warning at the top says. A missing `LAST` line also tells
+  them something: if the valuation or the pool has just moved, another investor moved it.
 - Nothing covers how long a reply takes.
 - The proofs trust Stet's libraries to store the round, carry the lines, match a token to its name,
   work with big integers and split an amount in proportion.
@@ -267,24 +337,27 @@ The program's own arithmetic can't overflow, apart from counters such as the ver
   change. So the proofs of the figures don't cover a version that an earlier release made.
 
 ## What's only tested
-- Reading FOUNDERS and INVESTORS into their lists, that the server doesn't start with an unfit
-  token, a pair that could be backwards or a slip for the comma between two pairs, and that every
-  token it starts with does sign in.
-- Which token or command a line is read as, and its names, its share counts and the version after
-  `AGREE`. Also that every well-formed line is read as a command.
-- That each command gets one reply, that it's `ERR` only if the command was refused or couldn't be
-  saved, and that the word after `ERR` is the right one.
-- That each figure is written in its own field, that `percent` is taken of the company's total, and
-  that a party is sent the latest model just when their view changes. Two tests compare every byte
-  that five parties are sent with a plain version, in src/plain_round.tests.
-- Races, slow readers, that nothing is shown before it's on disk, and that a confirmed change
-  survives a crash or a bad disk.
-- That an investor may have 16 connections and no more, that 499 investors fit with 1,024 file
-  descriptors, and that a founder still gets 16 when investors have taken all that they may. These
-  tests connect from the server's own machine, and none comes from an Internet address.
-- That wrong tokens are counted and logged as above.
-- That the spare cents go to the largest fractions, and on a tie to the earlier row.
-- That the `LAST` line spells the recorded command as above, and is the same after a restart.
-- That a round which was saved before there were sizes or `LAST` lines opens as it was.
-- The formulas themselves, against a spreadsheet-style model, and against exact fractions with 500
-  parties connected. At that size a change takes a few milliseconds to solve and save.
+No proof covers these. Most of their tests are in src/scenes/, which has a file for each subject,
+and the scripts in test/ try the built server.
+
+- FOUNDERS and INVESTORS are read into the right lists. The server doesn't start with an unfit
+  token, a pair that could be backwards or a slip for the comma between two pairs, and every token
+  that it starts with does sign in.
+- A line is read as the right token or command, with the right names, share counts and version after
+  `AGREE`. Every well-formed line of up to 1,024 bytes is read as a command.
+- Each command gets one reply. It's `ERR` only if the command was refused or couldn't be saved, and
+  the word after `ERR` is the right one.
+- Each figure is written in its own field, `percent` is taken of the company's total, and a party is
+  sent the latest model just when their view changes. Two tests compare every byte that five parties
+  are sent with a plain version, which is in src/plain_round.tests.
+- Commands that race don't undo each other, and a slow reader holds nobody up. Nothing is shown
+  before it's on disk, and a confirmed change survives a crash or a bad disk.
+- An investor may have 16 connections and no more, 499 investors fit with 1,024 file descriptors,
+  and a founder still gets 16 when investors have taken all that they may. These tests connect from
+  the server's own machine, and none comes from an Internet address.
+- Wrong tokens are counted and logged as above, and `DATA_THERE=1` refuses a missing folder.
+- The spare cents go to the largest fractions, and on a tie to the earlier row.
+- The `LAST` line spells the recorded command as above, and is the same after a restart.
+- A round that was saved before there were sizes or `LAST` lines opens as it was.
+- The formulas themselves agree with a spreadsheet-style model, and with exact fractions when 500
+  parties are connected. At that size a change is confirmed in well under a second.

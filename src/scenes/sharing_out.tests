@@ -2,8 +2,8 @@
 import tasks
 import server/scenarios { start }
 import ../main {
-  ask, log_in, model_of, open_example_round, open_round, receive, restart_and_log_in, row_of, send,
-  set_up, start_on, unsized_round, with_new_machine, with_server,
+  ask, expect_change, log_in, model_of, open_example_round, open_round, receive, restart_and_log_in,
+  row_of, send, set_up, start_on, unsized_round, with_new_machine, with_server,
 }
 
 with scenarios
@@ -95,6 +95,18 @@ test "a reserve is handed out after the rights, and before the rest is split" {
       END
 
       """
+  })
+}
+
+test "a right and a reserve may be given before the offers, as in README.md" {
+  with_example_round(() => {
+    for at, command in ["SIZE 3500000", "ADD joe", "PRORATA eve yes", "RESERVE ivy 2500000"] {
+      expect ask("ann", command) == "OK {7 + at}"
+    }
+
+    expect ask("joe", "INVEST 1500000") == "OK 11"
+    expect_change("eve", "INVEST 1000000", 12, "LAST eve INVEST 1000000.00")
+    expect investors_field("invested") == ["732142.86", "2607142.86", "160714.28"]
   })
 }
 
