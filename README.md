@@ -228,7 +228,7 @@ first, as in `{"ivy-0123456789abcdef":"ivy"}`.
 - No token is listed twice, and no name is both a founder's and an investor's.
 
 If a list breaks these rules, the server exits with 2 before it listens or touches the folder. Its
-message gives the rule, and shows none of the list.
+message gives the rule, names the setting if a token is at fault, and shows none of the list.
 
 The round is saved under names, so you can give a party a new token and restart, and they keep their
 row. **A new token doesn't take back an agreement** that was given with the old one, and nor does
@@ -360,4 +360,4 @@ and the scripts in test/ try the built server.
 - The `LAST` line spells the recorded command as above, and is the same after a restart.
 - A round that was saved before there were sizes or `LAST` lines opens as it was.
 - The formulas themselves agree with a spreadsheet-style model, and with exact fractions when 500
-  parties are connected. At that size a change is confirmed in well under a second.
+  parties are connected. At that size, a change was measured at under 50 milliseconds.

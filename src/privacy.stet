@@ -120,7 +120,7 @@ spec fn is_foreseen(reply: Reply, view: View, investor: Caller, command: Command
 
 // Others' rows reach a reply in one way only: new terms may be refused, always with the same word.
 // So two rounds that look alike can't be told apart by a command, unless one of them accepts it and
-// everyone sees a new version. NOTES.md says what that can still give away.
+// everyone sees a new version. README.md says what that can still give away.
 pub fn reply_depends_only_on_view_and_solvability(
   state: State,
   investor: Caller,

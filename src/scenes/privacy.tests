@@ -126,7 +126,7 @@ test "an investor's refusals don't show where another's note stops taking everyt
   })
 }
 
-// ## Leaks that NOTES.md lists as known limits
+// ## Leaks that README.md warns founders of
 
 test "the step in the totals is one party's investment" {
   with_server(() => {
